@@ -1,0 +1,2 @@
+# shapes
+Lifts the literals out of expression trees so that similar ones share a shape, and learns from a workload which positions really vary.

@@ -1,4 +1,4 @@
-// Prints expressions for people to read, as in `and(=(id, 7), in(tag, ["a", "b"]))`.
+// Prints expressions and shapes for people to read, as in `and(=(id, 7), in(tag, $0:list))`.
 
 part of shapes
 
@@ -23,6 +23,59 @@ Literal is Shown {
       :text(value) => json.quote(value)
       :custom(type_name, spelling) => "{name_text(type_name)} {json.quote(spelling)}"
     }
+  }
+}
+
+SlotType is Shown {
+  fn text(self) -> Text {
+    match self {
+      :null => "null"
+      :bool => "bool"
+      :int => "int"
+      :float => "float"
+      :text => "text"
+      :custom(type_name) => json.quote(type_name)
+      :list => "list"
+    }
+  }
+}
+
+Shape is Shown {
+  fn text(self) -> Text {
+    var printer = Printer { slots: List.filled_by(@slots.size, at => "${at}:{@slots[at]}") }
+    printer.write(@root)
+    printer.out
+  }
+}
+
+// `slots` has the text to print for each slot.
+type Printer { slots: List<Text>, out: Text = "" }
+
+fn Printer.write(edit self, node: Node) {
+  match node {
+    :slot(slot) => @out.add(@slots[slot])
+    :name(spelling) => @out.add(name_text(spelling))
+    :list(items) => {
+      @out.add("[")
+      @write_each(items)
+      @out.add("]")
+    }
+    :call(operator, arguments) => {
+      @out.add("{name_text(operator)}(")
+      @write_each(arguments)
+      @out.add(")")
+    }
+    :bind(local, body) => {
+      @out.add("{name_text(local)} => ")
+      @write(body)
+    }
+  }
+}
+
+fn Printer.write_each(edit self, nodes: [Node]) {
+  for at, node in nodes {
+    if at > 0 { @out.add(", ") }
+    @write(node)
   }
 }
 

@@ -3,6 +3,6 @@
 
 pub module
 
-part expr, notation
+part expr, shape, notation
 
 import json

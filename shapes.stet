@@ -3,6 +3,6 @@
 
 pub module
 
-part expr, shape, notation
+part expr, shape, fill, notation
 
 import json

@@ -5,6 +5,9 @@ part of shapes
 pub type FillError =
   | wrong_value_count(Counts)
   | wrong_type(Size, SlotType)  // The value's position, and the type that it should have.
+  | wrong_name_count(Counts)
+  // A bind that was given this name would capture a use of it that refers to something else.
+  | captured(Text)
 
 pub data Counts { expected: Size, given: Size }
 
@@ -15,6 +18,10 @@ FillError is Shown {
         "expected {counts.expected.with_noun("value", "values")}, but got {counts.given}"
       }
       :wrong_type(at, expected) => "value {at} should be of type {expected}"
+      :wrong_name_count(counts) => {
+        "expected {counts.expected.with_noun("name", "names")}, but got {counts.given}"
+      }
+      :captured(local) => "the local name {name_text(local)} would hide another of that spelling"
     }
   }
 }
@@ -22,7 +29,12 @@ FillError is Shown {
 // Returns the expression that has this shape and these bindings.
 pub fn Shape.fill(self, bindings: Bindings) -> Expr fails FillError {
   check_values(bindings.values, @slots)
-  build(@root, bindings)
+  if bindings.names.size != @name_count {
+    fail :wrong_name_count(Counts { expected: @name_count, given: bindings.names.size })
+  }
+
+  var scope = List<Text>()
+  build(@root, bindings, edit scope)
 }
 
 fn check_values(values: [Expr], types: [SlotType]) fails FillError {
@@ -35,18 +47,32 @@ fn check_values(values: [Expr], types: [SlotType]) fails FillError {
   }
 }
 
-fn build(node: Node, bindings: Bindings) -> Expr {
+fn build(node: Node, bindings: Bindings, edit scope: List<Text>) -> Expr fails FillError {
   match node {
     :slot(slot) => bindings.values[slot]
-    :name(spelling) => :name(spelling)
-    :list(items) => :list(build_each(items, bindings))
-    :call(operator, arguments) => :call(operator, build_each(arguments, bindings))
-    :bind(local, body) => :bind(local, build(body, bindings))
+    :name(spelling) => use_name(spelling, none, scope)
+    :local(level) => use_name(scope[level], level, scope)
+    :list(items) => :list(build_each(items, bindings, edit scope))
+    :call(operator, arguments) => :call(operator, build_each(arguments, bindings, edit scope))
+    :bind(index, body) => {
+      local = bindings.names[index]
+      scope.push(local)
+      expr = build(body, bindings, edit scope)
+      _ = scope.pop()
+      :bind(local, expr)
+    }
   }
 }
 
-fn build_each(nodes: [Node], bindings: Bindings) -> List<Expr> {
+// `level` is the bind that the name has to refer to, or none if it mustn't be local.
+fn use_name(spelling: Str, level: Level?, scope: [Text]) -> Expr fails FillError {
+  if resolve(spelling, scope) != level { fail :captured(spelling) }
+  :name(spelling)
+}
+
+fn build_each(nodes: [Node], bindings: Bindings, edit scope: List<Text>) -> List<Expr>
+    fails FillError {
   var exprs = List<Expr>()
-  for node in nodes { exprs.push(build(node, bindings)) }
+  for node in nodes { exprs.push(build(node, bindings, edit scope)) }
   exprs
 }

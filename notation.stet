@@ -48,13 +48,15 @@ Shape is Shown {
   }
 }
 
-// `slots` has the text to print for each slot.
-type Printer { slots: List<Text>, out: Text = "" }
+// `slots` has the text to print for each slot, and `scope` has the number of each bind around the
+// node that's being printed.
+type Printer { slots: List<Text>, scope: List<Size> = [], out: Text = "" }
 
 fn Printer.write(edit self, node: Node) {
   match node {
     :slot(slot) => @out.add(@slots[slot])
     :name(spelling) => @out.add(name_text(spelling))
+    :local(level) => @out.add("#{@scope[level]}")
     :list(items) => {
       @out.add("[")
       @write_each(items)
@@ -65,9 +67,11 @@ fn Printer.write(edit self, node: Node) {
       @write_each(arguments)
       @out.add(")")
     }
-    :bind(local, body) => {
-      @out.add("{name_text(local)} => ")
+    :bind(index, body) => {
+      @out.add("#{index} => ")
+      @scope.push(index)
       @write(body)
+      _ = @scope.pop()
     }
   }
 }

@@ -2,8 +2,9 @@
 
 part of shapes
 
-// What's left of an expression without its literals. Shapes can be compared, and be a Map's keys.
-pub type Shape { root: Node, pub readonly slots: List<SlotType> }
+// What's left of an expression without its literals and local names. Shapes can be compared, and be
+// a Map's keys.
+pub type Shape { root: Node, pub readonly slots: List<SlotType>, pub readonly name_count: Size }
 
 Shape is Equal
 
@@ -11,22 +12,27 @@ Shape is Equal
 pub type SlotType = null | bool | int | float | text | custom(Text) | list
 
 // What sets an expression apart from others of its shape. Each value is a literal or a literal
-// list, and they're in the order that they appear, from left to right.
-pub data Bindings { values: List<Expr> = [] }
+// list, and there's a name for each `bind`. Both are in the order that they appear, left to right.
+pub data Bindings { values: List<Expr> = [], names: List<Text> = [] }
 
 pub data Extracted { shape: Shape, bindings: Bindings }
 
 type Node =
   | slot(Size)  // This is a position in `Bindings.values`.
-  | name(Text)
+  | name(Text)  // This is never local.
+  | local(Level)
   | list(List<Node>)
   | call(Text, List<Node>)
-  | bind(Text, Node)
+  | bind(Size, Node)  // This is a position in `Bindings.names`.
+
+// A position in a scope, which lists the names of the binds around a node, outermost first.
+type Level = Size
 
 pub fn extract(expr: Expr) -> Extracted {
-  var bindings = Bindings {}
-  root = lift(expr, edit bindings)
-  Extracted { shape: Shape { root, slots: bindings.values.filter_map(slot_type) }, bindings }
+  var bindings = Bindings {}, scope = List<Text>()
+  root = lift(expr, edit scope, edit bindings)
+  slots = bindings.values.filter_map(slot_type)
+  Extracted { shape: Shape { root, slots, name_count: bindings.names.size }, bindings }
 }
 
 // Returns the type of slot that can hold `expr`, or none if it isn't a literal or a literal list.
@@ -49,20 +55,36 @@ fn Literal.slot_type(self) -> SlotType {
   }
 }
 
-fn lift(expr: Expr, edit lifted: Bindings) -> Node {
+// Finds the bind that a name refers to, which is the innermost one of its spelling.
+fn resolve(spelling: Str, scope: [Text]) -> Level? {
+  scope.find_last_where(local => local == spelling)
+}
+
+fn lift(expr: Expr, edit scope: List<Text>, edit lifted: Bindings) -> Node {
   match expr {
     :literal(_) => lift_value(expr, edit lifted)
     :list(_) if slot_type(expr) is not none => lift_value(expr, edit lifted)
-    :list(items) => :list(lift_each(items, edit lifted))
-    :name(spelling) => :name(spelling)
-    :call(operator, arguments) => :call(operator, lift_each(arguments, edit lifted))
-    :bind(local, body) => :bind(local, lift(body, edit lifted))
+    :list(items) => :list(lift_each(items, edit scope, edit lifted))
+    :name(spelling) => if resolve(spelling, scope) is some(level) {
+      :local(level)
+    } else {
+      :name(spelling)
+    }
+    :call(operator, arguments) => :call(operator, lift_each(arguments, edit scope, edit lifted))
+    :bind(local, body) => {
+      index = lifted.names.size
+      lifted.names.push(local)
+      scope.push(local)
+      node = lift(body, edit scope, edit lifted)
+      _ = scope.pop()
+      :bind(index, node)
+    }
   }
 }
 
-fn lift_each(exprs: [Expr], edit lifted: Bindings) -> List<Node> {
+fn lift_each(exprs: [Expr], edit scope: List<Text>, edit lifted: Bindings) -> List<Node> {
   var nodes = List<Node>()
-  for expr in exprs { nodes.push(lift(expr, edit lifted)) }
+  for expr in exprs { nodes.push(lift(expr, edit scope, edit lifted)) }
   nodes
 }
 

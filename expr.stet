@@ -46,3 +46,25 @@ pub fn list(take items: List<Expr>) -> Expr { :list(items) }
 pub fn call(operator: Str, take arguments: List<Expr>) -> Expr { :call(operator, arguments) }
 
 pub fn bind(local: Str, take body: Expr) -> Expr { :bind(local, body) }
+
+// Lists the names that `expr` uses but doesn't bind, each once, in the order that they appear.
+fn free_names(expr: Expr) -> List<Text> {
+  var bound = List<Text>(), found = Set<Text>()
+  add_free_names(expr, edit bound, edit found)
+  found.keys()
+}
+
+fn add_free_names(expr: Expr, edit bound: List<Text>, edit found: Set<Text>) {
+  match expr {
+    :literal(_) => {}
+    :name(spelling) => if not bound.has(spelling) { found.add(spelling) }
+    :list(children) | :call(_, children) => {
+      for child in children { add_free_names(child, edit bound, edit found) }
+    }
+    :bind(local, body) => {
+      bound.push(local)
+      add_free_names(body, edit bound, edit found)
+      _ = bound.pop()
+    }
+  }
+}

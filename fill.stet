@@ -8,6 +8,8 @@ pub type FillError =
   | wrong_name_count(Counts)
   // A bind that was given this name would capture a use of it that refers to something else.
   | captured(Text)
+  // A structural position uses this local name, so its bind can't be given another.
+  | structural_name(Text)
 
 pub data Counts { expected: Size, given: Size }
 
@@ -22,6 +24,8 @@ FillError is Shown {
         "expected {counts.expected.with_noun("name", "names")}, but got {counts.given}"
       }
       :captured(local) => "the local name {name_text(local)} would hide another of that spelling"
+      :structural_name(local) =>
+        "the local name {name_text(local)} is structural, so it can't change"
     }
   }
 }
@@ -50,8 +54,18 @@ fn check_values(values: [Expr], types: [SlotType]) fails FillError {
 fn build(node: Node, bindings: Bindings, edit scope: List<Text>) -> Expr fails FillError {
   match node {
     :slot(slot) => bindings.values[slot]
-    :name(spelling) => use_name(spelling, none, scope)
-    :local(level) => use_name(scope[level], level, scope)
+    :structural(expr, used) => {
+      for reference in used { check_name(reference.spelling, reference.level, scope) }
+      expr
+    }
+    :name(spelling) => {
+      check_name(spelling, none, scope)
+      :name(spelling)
+    }
+    :local(level) => {
+      check_name(scope[level], level, scope)
+      :name(scope[level])
+    }
     :list(items) => :list(build_each(items, bindings, edit scope))
     :call(operator, arguments) => :call(operator, build_each(arguments, bindings, edit scope))
     :bind(index, body) => {
@@ -65,9 +79,9 @@ fn build(node: Node, bindings: Bindings, edit scope: List<Text>) -> Expr fails F
 }
 
 // `level` is the bind that the name has to refer to, or none if it mustn't be local.
-fn use_name(spelling: Str, level: Level?, scope: [Text]) -> Expr fails FillError {
+fn check_name(spelling: Str, level: Level?, scope: [Text]) fails FillError {
+  if level is some(at) and scope[at] != spelling { fail :structural_name(spelling) }
   if resolve(spelling, scope) != level { fail :captured(spelling) }
-  :name(spelling)
 }
 
 fn build_each(nodes: [Node], bindings: Bindings, edit scope: List<Text>) -> List<Expr>

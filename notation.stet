@@ -55,6 +55,15 @@ type Printer { slots: List<Text>, scope: List<Size> = [], out: Text = "" }
 fn Printer.write(edit self, node: Node) {
   match node {
     :slot(slot) => @out.add(@slots[slot])
+    :structural(expr, used) => {
+      @out.add("\{{expr}")
+      for reference in used {
+        level = reference.level else continue
+        @out.add("; {name_text(reference.spelling)} is #{@scope[level]}")
+      }
+
+      @out.add("}")
+    }
     :name(spelling) => @out.add(name_text(spelling))
     :local(level) => @out.add("#{@scope[level]}")
     :list(items) => {

@@ -18,8 +18,9 @@ pub data Bindings { values: List<Expr> = [], names: List<Text> = [] }
 pub data Extracted { shape: Shape, bindings: Bindings }
 
 type Node =
-  | slot(Size)  // This is a position in `Bindings.values`.
-  | name(Text)  // This is never local.
+  | slot(Size)                         // This is a position in `Bindings.values`.
+  | structural(Expr, List<Reference>)  // The references are those of its free names.
+  | name(Text)                         // This is never local.
   | local(Level)
   | list(List<Node>)
   | call(Text, List<Node>)
@@ -28,9 +29,13 @@ type Node =
 // A position in a scope, which lists the names of the binds around a node, outermost first.
 type Level = Size
 
-pub fn extract(expr: Expr) -> Extracted {
+// A use of a name, and the bind that it refers to, if it's local.
+data Reference { spelling: Text, level: Level? }
+
+// Whatever is at a position that one of `marks` names stays in the shape, exactly as it's written.
+pub fn extract(expr: Expr, marks: [Mark] = []) -> Extracted {
   var bindings = Bindings {}, scope = List<Text>()
-  root = lift(expr, edit scope, edit bindings)
+  root = lift(expr, marks, edit scope, edit bindings)
   slots = bindings.values.filter_map(slot_type)
   Extracted { shape: Shape { root, slots, name_count: bindings.names.size }, bindings }
 }
@@ -60,32 +65,53 @@ fn resolve(spelling: Str, scope: [Text]) -> Level? {
   scope.find_last_where(local => local == spelling)
 }
 
-fn lift(expr: Expr, edit scope: List<Text>, edit lifted: Bindings) -> Node {
+fn lift(expr: Expr, marks: [Mark], edit scope: List<Text>, edit lifted: Bindings) -> Node {
   match expr {
     :literal(_) => lift_value(expr, edit lifted)
     :list(_) if slot_type(expr) is not none => lift_value(expr, edit lifted)
-    :list(items) => :list(lift_each(items, edit scope, edit lifted))
+    :list(items) => :list(lift_each(items, none, marks, edit scope, edit lifted))
     :name(spelling) => if resolve(spelling, scope) is some(level) {
       :local(level)
     } else {
       :name(spelling)
     }
-    :call(operator, arguments) => :call(operator, lift_each(arguments, edit scope, edit lifted))
+    :call(operator, arguments) =>
+      :call(operator, lift_each(arguments, operator, marks, edit scope, edit lifted))
     :bind(local, body) => {
       index = lifted.names.size
       lifted.names.push(local)
       scope.push(local)
-      node = lift(body, edit scope, edit lifted)
+      node = lift(body, marks, edit scope, edit lifted)
       _ = scope.pop()
       :bind(index, node)
     }
   }
 }
 
-fn lift_each(exprs: [Expr], edit scope: List<Text>, edit lifted: Bindings) -> List<Node> {
+// `operator` is the one that `exprs` are arguments of, or none for the items of a list.
+fn lift_each(
+  exprs: [Expr],
+  operator: Str?,
+  marks: [Mark],
+  edit scope: List<Text>,
+  edit lifted: Bindings,
+) -> List<Node> {
   var nodes = List<Node>()
-  for expr in exprs { nodes.push(lift(expr, edit scope, edit lifted)) }
+  for at, expr in exprs {
+    if operator is some(called) and is_structural(called, at, marks) {
+      nodes.push(:structural(expr, references(expr, scope)))
+    } else {
+      nodes.push(lift(expr, marks, edit scope, edit lifted))
+    }
+  }
+
   nodes
+}
+
+// Without these, `a => b => f(a)` and `b => a => f(a)` would share a shape if f's argument were
+// structural.
+fn references(expr: Expr, scope: [Text]) -> List<Reference> {
+  free_names(expr).map(spelling => Reference { spelling, level: resolve(spelling, scope) })
 }
 
 fn lift_value(value: Expr, edit lifted: Bindings) -> Node {

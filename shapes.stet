@@ -3,6 +3,6 @@
 
 pub module
 
-part expr, shape, fill, notation
+part expr, marks, shape, fill, notation
 
 import json

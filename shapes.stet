@@ -3,6 +3,6 @@
 
 pub module
 
-part expr, marks, shape, fill, notation
+part expr, marks, shape, fill, workload, notation
 
 import json

@@ -1,0 +1,27 @@
+import shapes { Expr, Workload, call, int, name, text }
+
+fn equals(column: Str, value: Expr) -> Expr { call("=", [name(column), value]) }
+
+test "an empty workload has no groups" {
+  expect Workload().groups().is_empty()
+  expect Workload().group(each(-1, 0)) is none
+}
+
+test "groups are listed by size, and then by when they were first seen" {
+  var workload = Workload()
+  expect workload.add(equals("age", int(1))) == 0
+  expect workload.add(equals("id", int(1))) == 1
+  expect workload.add(equals("id", text("1"))) == 2
+  expect workload.add(equals("id", int(2))) == 1
+
+  lines = workload.groups().map(group => "{group.id}: {group.count} of {group.shape}")
+  expect lines == ["1: 2 of =(id, $0:int)", "0: 1 of =(age, $0:int)", "2: 1 of =(id, $0:text)"]
+  expect workload.group(1)?.count == 2
+  expect workload.group(3) is none
+}
+
+test "a workload uses its marks" {
+  var workload = Workload([:argument("=", 1)])
+  for n in [1, 2, 2] { workload.add(equals("id", int(n))) }
+  expect workload.groups().map(group => "{group.shape}") == [`=(id, {2})`, `=(id, {1})`]
+}

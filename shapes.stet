@@ -6,3 +6,4 @@ pub module
 part expr, marks, shape, fill, workload, notation
 
 import json
+import ./pattern { Pattern }

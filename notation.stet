@@ -1,4 +1,4 @@
-// Prints expressions and shapes for people to read, as in `and(=(id, 7), in(tag, $0:list))`.
+// Prints trees for people to read, as in `and(=(id, 7), in(tag, $0:list))`.
 
 part of shapes
 
@@ -42,10 +42,24 @@ SlotType is Shown {
 
 Shape is Shown {
   fn text(self) -> Text {
-    var printer = Printer { slots: List.filled_by(@slots.size, at => "${at}:{@slots[at]}") }
-    printer.write(@root)
-    printer.out
+    @text_with(List.filled_by(@slots.size, slot => "${slot}:{@slots[slot]}"))
   }
+}
+
+Template is Shown {
+  fn text(self) -> Text {
+    types = @parameters()
+    @shape.text_with(@pattern.sources.map(source => match source {
+      :constant(value) => "{value}"
+      :parameter(parameter) => "${parameter}:{types[parameter]}"
+    }))
+  }
+}
+
+fn Shape.text_with(self, take slots: List<Text>) -> Text {
+  var printer = Printer { slots }
+  printer.write(@root)
+  printer.out
 }
 
 // `slots` has the text to print for each slot, and `scope` has the number of each bind around the

@@ -39,3 +39,20 @@ pub fn Pattern.equal_slots(self) -> List<List<Size>> {
   for slot, source in @sources { sharing.get_or_insert(source, []).push(slot) }
   sharing.values().filter(slots => slots.size > 1)
 }
+
+// Returns the value of each parameter in `row`, or none if the pattern doesn't admit the row.
+pub fn Pattern.arguments_in(self, row: [Expr]) -> List<Expr>? {
+  require row.size == @sources.size
+
+  arguments = @first_slots.map(slot => row[slot])
+  if @row_for(arguments) == row { arguments } else { none }
+}
+
+pub fn Pattern.row_for(self, arguments: [Expr]) -> List<Expr> {
+  require arguments.size == @first_slots.size
+
+  @sources.map(source => match source {
+    :constant(value) => value
+    :parameter(parameter) => arguments[parameter]
+  })
+}

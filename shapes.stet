@@ -3,7 +3,7 @@
 
 pub module
 
-part expr, marks, shape, fill, workload, notation
+part expr, marks, shape, fill, workload, template, notation
 
 import json
 import ./pattern { Pattern }

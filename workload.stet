@@ -17,6 +17,7 @@ pub data Group {
   // Each set of two or more slots that were equal to each other in every expression, whether or
   // not they varied. The sets are in order of their first slots.
   equal_slots: List<List<Size>>,
+  template: Template,
 }
 
 pub data ConstantSlot { slot: Size, value: Expr }
@@ -49,13 +50,15 @@ pub fn Workload.groups(self) -> List<Group> {
 }
 
 fn Workload.report(self, id: Size) -> Group {
+  shape = @tallies.key_at(id)
   tally = @tallies.value_at(id)
   Group {
     id,
-    shape: @tallies.key_at(id),
+    shape,
     count: tally.count,
     constant_slots: constant_slots(tally.pattern),
     equal_slots: tally.pattern.equal_slots(),
+    template: Template { shape, marks: @marks, pattern: tally.pattern },
   }
 }
 

@@ -1,0 +1,30 @@
+// A shape that's been tightened to what a group's expressions have in common.
+
+part of shapes
+
+// Slots that never varied hold their values, and slots that were always equal share a parameter.
+// Parameters are numbered afresh, from left to right.
+pub type Template { shape: Shape, marks: List<Mark>, pattern: Pattern }
+
+Template is Equal
+
+pub fn Template.parameters(self) -> List<SlotType> {
+  @pattern.first_slots.map(slot => @shape.slots[slot])
+}
+
+pub fn Template.fits(self, expr: Expr) -> Bool { @extract(expr) is not none }
+
+// Returns a value for each parameter and a name for each bind, or none if `expr` doesn't fit.
+pub fn Template.extract(self, expr: Expr) -> Bindings? {
+  extracted = extract(expr, @marks)
+  if extracted.shape != @shape { return none }
+  values = try @pattern.arguments_in(extracted.bindings.values)
+  Bindings { values, names: extracted.bindings.names }
+}
+
+// Returns the expression that fits this template and has these bindings.
+pub fn Template.fill(self, bindings: Bindings) -> Expr fails FillError {
+  // These are checked first so that a failure gives a parameter's position, and not a slot's.
+  check_values(bindings.values, @parameters())
+  @shape.fill(Bindings { values: @pattern.row_for(bindings.values), names: bindings.names })
+}

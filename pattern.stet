@@ -26,7 +26,8 @@ pub fn Pattern.widened(self, row: [Expr]) -> Pattern {
     if source is :constant(value) and value == row[slot] {
       sources.push(source)
     } else {
-      sources.push(:parameter(parameters.position_or_insert((source, row[slot]), slot)))
+      history = (copy source, copy row[slot])
+      sources.push(:parameter(parameters.position_or_insert(history, slot)))
     }
   }
 

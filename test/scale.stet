@@ -1,0 +1,86 @@
+// Runs large workloads and large expressions through every call. It panics on a wrong answer.
+import shapes { Expr, Workload, bind, call, extract, int, list, name, text }
+
+fn verify(holds: Bool, what: Str) {
+  if not holds { panic("{what}") }
+}
+
+fn many_queries(count: Int, shape_count: Int) {
+  var workload = Workload([:argument("limit", 0)])
+  for n in 0..count {
+    alias = "t{n % 7}"
+    workload.add(bind(alias, call("select", [
+      call("limit", [int(n % shape_count)]),
+      call("=", [name(alias), int(n)]),
+      call("=", [name("owner"), int(n)]),
+      call("=", [name("region"), text("eu")]),
+      call("in", [name("item"), list(List.filled_by(n % 11, int))]),
+    ])))
+  }
+
+  groups = workload.groups()
+  verify(groups.size == shape_count, "wrong number of groups")
+  for group in groups {
+    verify(group.count == count / shape_count, "wrong count")
+    verify(group.equal_slots == [[0, 1]], "wrong equal slots")
+    verify(group.constant_slots.any(constant => constant.slot == 2), "the region is constant")
+  }
+}
+
+// `make` returns a different expression of the same shape for each seed.
+fn large_expressions(make: fn(Int) -> Expr) {
+  var workload = Workload([:argument("keep", 0)])
+  for seed in 0..3 { verify(workload.add(make(seed)) == 0, "the shapes differ") }
+  template = workload.groups()[0].template
+
+  expr = make(1)
+  extracted = extract(expr)
+  verify(extracted.shape.fill(extracted.bindings) == expr, "the shape didn't restore it")
+  bindings = template.extract(expr) else panic("the template doesn't fit")
+  verify(template.fill(bindings) == expr, "the template didn't restore it")
+  verify(["{expr}", "{extracted.shape}", "{template}"].all(line => line.size > 0), "not printed")
+}
+
+fn nested(depth: Int, take innermost: Expr, wrap: fn(Int, Expr) -> Expr) -> Expr {
+  var expr = innermost
+  for level in 0..depth { expr = wrap(level, expr) }
+  expr
+}
+
+fn timed(title: Str, work: fn() fails shapes.FillError) {
+  start = Clock.monotonic()
+  work()
+  Console.print("{title}: {(Clock.monotonic() - start).ms()} ms")
+}
+
+fn main() {
+  depth = (Env.args().first()?.to_int()) else 2000
+  timed("200,000 queries of 10 shapes", () => many_queries(200_000, 10))
+  timed("200,000 queries of 50,000 shapes", () => many_queries(200_000, 50_000))
+  timed("a list of 200,000 literals", () => {
+    large_expressions(seed => list(List.filled_by(200_000, n => int(n + seed))))
+  })
+
+  timed("200,000 slots", () => {
+    large_expressions(seed => call("f", List.filled_by(200_000, n => int(n / 2 * seed))))
+  })
+
+  timed("200,000 structural names", () => {
+    large_expressions(_ => call("keep", [list(List.filled_by(200_000, n => name("c{n}")))]))
+  })
+
+  timed("{depth} nested calls", () => {
+    large_expressions(seed => nested(depth, int(0), (_, inner) => call("or", [inner, int(seed)])))
+  })
+
+  timed("{depth} nested lists", () => {
+    large_expressions(seed => nested(depth, name("x"), (_, inner) => list([int(seed), inner])))
+  })
+
+  timed("{depth} nested binds", () => {
+    large_expressions(seed => {
+      used = list(List.filled_by(depth, level => name("v{level}_{seed}")))
+      nested(depth, used, (level, inner) => bind("v{level}_{seed}", inner))
+    })
+  })
+}

@@ -32,6 +32,11 @@ FillError is Shown {
 
 // Returns the expression that has this shape and these bindings.
 pub fn Shape.fill(self, bindings: Bindings) -> Expr fails FillError {
+  claim if succeeds { @spells(result, bindings.values, bindings.names) }
+  claim every expr: Expr {
+    if @spells(expr, bindings.values, bindings.names) { succeeds and result == expr }
+  }
+
   check_values(bindings.values, @slots)
   if bindings.names.size != @name_count {
     fail :wrong_name_count(Counts { expected: @name_count, given: bindings.names.size })
@@ -42,6 +47,8 @@ pub fn Shape.fill(self, bindings: Bindings) -> Expr fails FillError {
 }
 
 fn check_values(values: [Expr], types: [SlotType]) fails FillError {
+  claim succeeds == have_types(values, types)
+
   if values.size != types.size {
     fail :wrong_value_count(Counts { expected: types.size, given: values.size })
   }
@@ -52,6 +59,16 @@ fn check_values(values: [Expr], types: [SlotType]) fails FillError {
 }
 
 fn build(node: Node, bindings: Bindings, edit scope: List<Text>) -> Expr fails FillError {
+  claim if succeeds {
+    scope == old scope and node_spells(node, result, scope, bindings.values, bindings.names)
+  }
+
+  claim every expr: Expr {
+    if node_spells(node, expr, old scope, bindings.values, bindings.names) {
+      succeeds and result == expr
+    }
+  }
+
   match node {
     :slot(slot) => bindings.values[slot]
     :structural(expr, used) => {
@@ -80,13 +97,43 @@ fn build(node: Node, bindings: Bindings, edit scope: List<Text>) -> Expr fails F
 
 // `level` is the bind that the name has to refer to, or none if it mustn't be local.
 fn check_name(spelling: Str, level: Level?, scope: [Text]) fails FillError {
+  claim succeeds == refers_to(spelling, level, scope)
+
   if level is some(at) and scope[at] != spelling { fail :structural_name(spelling) }
   if resolve(spelling, scope) != level { fail :captured(spelling) }
 }
 
 fn build_each(nodes: [Node], bindings: Bindings, edit scope: List<Text>) -> List<Expr>
     fails FillError {
+  claim if succeeds {
+    scope == old scope and result.size == nodes.size and every at, node in nodes {
+      node_spells(node, result[at], scope, bindings.values, bindings.names)
+    }
+  }
+
+  claim every wanted: List<Expr> {
+    if wanted.size == nodes.size and every at, node in nodes {
+      node_spells(node, wanted[at], old scope, bindings.values, bindings.names)
+    } {
+      succeeds and result == wanted
+    }
+  }
+
   var exprs = List<Expr>()
-  for node in nodes { exprs.push(build(node, bindings, edit scope)) }
+  for done, next in nodes {
+    invariant exprs.size == done and scope == old scope
+    invariant every at, expr in exprs {
+      node_spells(nodes[at], expr, scope, bindings.values, bindings.names)
+    }
+
+    invariant every at, expr in exprs {
+      every other: Expr {
+        if node_spells(nodes[at], other, scope, bindings.values, bindings.names) { other == expr }
+      }
+    }
+
+    exprs.push(build(next, bindings, edit scope))
+  }
+
   exprs
 }

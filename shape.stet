@@ -34,14 +34,19 @@ data Reference { spelling: Text, level: Level? }
 
 // Whatever is at a position that one of `marks` names stays in the shape, exactly as it's written.
 pub fn extract(expr: Expr, marks: [Mark] = []) -> Extracted {
+  claim result.shape.spells(expr, result.bindings.values, result.bindings.names)
+
   var bindings = Bindings {}, scope = List<Text>()
   root = lift(expr, marks, edit scope, edit bindings)
-  slots = bindings.values.filter_map(slot_type)
+  slots = bindings.values.map(value => slot_type(value) else panic("only constants are lifted"))
   Extracted { shape: Shape { root, slots, name_count: bindings.names.size }, bindings }
 }
 
 // Returns the type of slot that can hold `expr`, or none if it isn't a literal or a literal list.
 pub fn slot_type(expr: Expr) -> SlotType? {
+  claim (result is not none) == is_constant(expr)
+  claim if result is some(slot) { has_type(expr, slot) }
+
   match expr {
     :literal(literal) => literal.slot_type()
     :list(items) => if items.all(item => slot_type(item) is not none) { :list } else { none }
@@ -62,10 +67,17 @@ fn Literal.slot_type(self) -> SlotType {
 
 // Finds the bind that a name refers to, which is the innermost one of its spelling.
 fn resolve(spelling: Str, scope: [Text]) -> Level? {
+  claim refers_to(spelling, result, scope)
+
   scope.find_last_where(local => local == spelling)
 }
 
 fn lift(expr: Expr, marks: [Mark], edit scope: List<Text>, edit lifted: Bindings) -> Node {
+  claim scope == old scope
+  claim (old lifted.values).is_prefix_of(lifted.values)
+    and (old lifted.names).is_prefix_of(lifted.names)
+  claim node_spells(result, expr, scope, lifted.values, lifted.names)
+
   match expr {
     :literal(_) => lift_value(expr, edit lifted)
     :list(_) if slot_type(expr) is not none => lift_value(expr, edit lifted)
@@ -96,12 +108,35 @@ fn lift_each(
   edit scope: List<Text>,
   edit lifted: Bindings,
 ) -> List<Node> {
+  claim scope == old scope
+  claim (old lifted.values).is_prefix_of(lifted.values)
+    and (old lifted.names).is_prefix_of(lifted.names)
+  claim result.size == exprs.size
+  claim every at, node in result {
+    node_spells(node, exprs[at], scope, lifted.values, lifted.names)
+  }
+
   var nodes = List<Node>()
   for at, expr in exprs {
+    invariant nodes.size == at and scope == old scope
+    invariant (old lifted.values).is_prefix_of(lifted.values)
+      and (old lifted.names).is_prefix_of(lifted.names)
+    invariant every done, node in nodes {
+      node_spells(node, exprs[done], scope, lifted.values, lifted.names)
+    }
+
     if operator is some(called) and is_structural(called, at, marks) {
       nodes.push(:structural(expr, references(expr, scope)))
     } else {
-      nodes.push(lift(expr, marks, edit scope, edit lifted))
+      spec before = lifted
+      node = lift(expr, marks, edit scope, edit lifted)
+      prove every done, earlier in nodes {
+        node_spells(earlier, exprs[done], scope, lifted.values, lifted.names)
+      } by {
+        still_spells(earlier, exprs[done], scope, before, lifted)
+      }
+
+      nodes.push(node)
     }
   }
 
@@ -111,6 +146,8 @@ fn lift_each(
 // Without these, `a => b => f(a)` and `b => a => f(a)` would share a shape if f's argument were
 // structural.
 fn references(expr: Expr, scope: [Text]) -> List<Reference> {
+  claim every reference in result { refers_to(reference.spelling, reference.level, scope) }
+
   free_names(expr).map(spelling => Reference { spelling, level: resolve(spelling, scope) })
 }
 

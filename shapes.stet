@@ -3,7 +3,7 @@
 
 pub module
 
-part expr, marks, shape, fill, workload, template, notation
+part expr, marks, shape, fill, workload, template, notation, meaning, lemmas
 
 import json
 import ./pattern { Pattern }

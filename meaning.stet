@@ -1,0 +1,76 @@
+// The terms that the claims are written in. None of this is compiled.
+
+part of shapes
+
+// A literal, or a list of constants.
+pub spec fn is_constant(expr: Expr) -> Bool {
+  match expr {
+    :literal(_) => true
+    :list(items) => every item in items { is_constant(item) }
+    :name(_) | :call(_, _) | :bind(_, _) => false
+  }
+}
+
+pub spec fn has_type(value: Expr, slot: SlotType) -> Bool {
+  match slot {
+    :null => value is :literal(:null)
+    :bool => value is :literal(:bool(_))
+    :int => value is :literal(:int(_))
+    :float => value is :literal(:float(_))
+    :text => value is :literal(:text(_))
+    :custom(wanted) => value is :literal(:custom(type_name, _)) and type_name == wanted
+    :list => value is :list(_) and is_constant(value)
+  }
+}
+
+pub spec fn have_types(values: [Expr], slots: [SlotType]) -> Bool {
+  values.size == slots.size and every at, value in values { has_type(value, slots[at]) }
+}
+
+// Whether `expr` is this shape with these values and names in it.
+pub spec fn Shape.spells(self, expr: Expr, values: [Expr], names: [Text]) -> Bool {
+  have_types(values, @slots)
+    and names.size == @name_count
+    and node_spells(@root, expr, [], values, names)
+}
+
+spec fn node_spells(node: Node, expr: Expr, scope: [Text], values: [Expr], names: [Text]) -> Bool {
+  match node {
+    :slot(slot) => slot < values.size and values[slot] == expr
+    :structural(kept, used) => {
+      kept == expr
+        and every reference in used { refers_to(reference.spelling, reference.level, scope) }
+    }
+    :name(spelling) =>
+      expr is :name(written) and written == spelling and refers_to(written, none, scope)
+    :local(level) => expr is :name(written) and refers_to(written, level, scope)
+    :list(nodes) => {
+      expr is :list(items)
+        and items.size == nodes.size
+        and every at, child in nodes { node_spells(child, items[at], scope, values, names) }
+    }
+    :call(operator, nodes) => {
+      expr is :call(called, arguments)
+        and called == operator
+        and arguments.size == nodes.size
+        and every at, child in nodes { node_spells(child, arguments[at], scope, values, names) }
+    }
+    :bind(index, inner) => {
+      expr is :bind(local, body)
+        and index < names.size
+        and names[index] == local
+        and node_spells(inner, body, scope + [local], values, names)
+    }
+  }
+}
+
+// Whether `level` is the innermost bind of this spelling, or is none if there's no such bind.
+spec fn refers_to(spelling: Str, level: Level?, scope: [Text]) -> Bool {
+  if level is some(at) {
+    at < scope.size
+      and scope[at] == spelling
+      and every inner in at + 1..scope.size { scope[inner] != spelling }
+  } else {
+    every local in scope { local != spelling }
+  }
+}

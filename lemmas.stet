@@ -20,3 +20,44 @@ proof fn still_spells(node: Node, expr: Expr, scope: [Text], before: Bindings, a
     still_spells(inner, body, scope + [local], before, after)
   }
 }
+
+pub proof fn kept_alike(shape: Shape, a: Expr, b: Expr, path: [Size], marks: [Mark]) {
+  require shape.keeps(a, marks), shape.keeps(b, marks)
+  claim structural_at(a, path, marks) == structural_at(b, path, marks)
+
+  node_kept_alike(shape.root, a, b, path, marks)
+}
+
+proof fn node_kept_alike(node: Node, a: Expr, b: Expr, path: [Size], marks: [Mark]) {
+  require node_keeps(node, a, marks), node_keeps(node, b, marks)
+  claim structural_at(a, path, marks) == structural_at(b, path, marks)
+  decreases path.size
+
+  step = path.first() else return
+  match (node, a, b) {
+    (:slot(_), _, _) => {
+      constant_has_no_structure(a, path, marks)
+      constant_has_no_structure(b, path, marks)
+    }
+    (:list(nodes), :list(xs), :list(ys)) if step < nodes.size => {
+      node_kept_alike(nodes[step], xs[step], ys[step], path[1..], marks)
+    }
+    (:call(operator, nodes), :call(_, xs), :call(_, ys)) if step < nodes.size => {
+      if not is_marked(operator, step, marks) {
+        node_kept_alike(nodes[step], xs[step], ys[step], path[1..], marks)
+      }
+    }
+    (:bind(_, inner), :bind(_, x), :bind(_, y)) => node_kept_alike(inner, x, y, path[1..], marks)
+    else => {}
+  }
+}
+
+proof fn constant_has_no_structure(expr: Expr, path: [Size], marks: [Mark]) {
+  require is_constant(expr)
+  claim structural_at(expr, path, marks) is none
+  decreases path.size
+
+  if path.first() is some(step) and expr is :list(items) and step < items.size {
+    constant_has_no_structure(items[step], path[1..], marks)
+  }
+}

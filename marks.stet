@@ -9,6 +9,8 @@ pub type Mark =
   | arguments_from(Text, Size)  // This argument, and all those after it.
 
 fn is_structural(operator: Str, at: Size, marks: [Mark]) -> Bool {
+  claim result == is_marked(operator, at, marks)
+
   marks.any(mark => match mark {
     :argument(marked, position) => marked == operator and at == position
     :arguments_from(marked, first) => marked == operator and at >= first

@@ -74,3 +74,68 @@ spec fn refers_to(spelling: Str, level: Level?, scope: [Text]) -> Bool {
     every local in scope { local != spelling }
   }
 }
+
+pub spec fn is_marked(operator: Str, at: Int, marks: [Mark]) -> Bool {
+  any mark in marks {
+    (mark is :argument(marked, position) and marked == operator and position == at)
+      or (mark is :arguments_from(marked, first) and marked == operator and first <= at)
+  }
+}
+
+// Each step of a path picks an item, an argument or (if it's 0) a bind's body. This returns what's
+// at the first structural position that the path reaches, or none if it doesn't reach one.
+pub spec fn structural_at(expr: Expr, path: [Size], marks: [Mark]) -> Expr? {
+  decreases path.size
+
+  step = path.first() else return none
+  match expr {
+    :call(operator, arguments) if step < arguments.size => {
+      if is_marked(operator, step, marks) {
+        arguments[step]
+      } else {
+        structural_at(arguments[step], path[1..], marks)
+      }
+    }
+    :list(items) if step < items.size => structural_at(items[step], path[1..], marks)
+    :bind(_, body) if step == 0 => structural_at(body, path[1..], marks)
+    else => none
+  }
+}
+
+// Whether the shape has all of the expression's structural positions, as they're written.
+pub spec fn Shape.keeps(self, expr: Expr, marks: [Mark]) -> Bool { node_keeps(@root, expr, marks) }
+
+spec fn node_keeps(node: Node, expr: Expr, marks: [Mark]) -> Bool {
+  match node {
+    :slot(_) => is_constant(expr)
+    :structural(_, _) => false  // Only a marked argument may be one.
+    :name(_) | :local(_) => expr is :name(_)
+    :list(nodes) => {
+      expr is :list(items)
+        and items.size == nodes.size
+        and every at, child in nodes { node_keeps(child, items[at], marks) }
+    }
+    :call(operator, nodes) => {
+      expr is :call(called, arguments)
+        and called == operator
+        and arguments.size == nodes.size
+        and every at, child in nodes {
+          if is_marked(operator, at, marks) {
+            child is :structural(kept, _) and kept == arguments[at]
+          } else {
+            node_keeps(child, arguments[at], marks)
+          }
+        }
+    }
+    :bind(_, inner) => expr is :bind(_, body) and node_keeps(inner, body, marks)
+  }
+}
+
+// What `node_keeps` asks of one argument of `operator`, or of one item of a list.
+spec fn child_keeps(node: Node, expr: Expr, operator: Str?, at: Int, marks: [Mark]) -> Bool {
+  if operator is some(called) and is_marked(called, at, marks) {
+    node is :structural(kept, _) and kept == expr
+  } else {
+    node_keeps(node, expr, marks)
+  }
+}

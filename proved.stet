@@ -1,6 +1,6 @@
 // The package's promises, stated for its real functions. This file is only here for its proofs.
 
-import ./shapes { Expr, Mark, extract }
+import ./shapes { Expr, Mark, extract, kept_alike, structural_at }
 
 // Filling a shape with its extracted values and names restores the expression exactly.
 pub fn extract_then_fill(expr: Expr, marks: [Mark]) -> Expr {
@@ -8,4 +8,18 @@ pub fn extract_then_fill(expr: Expr, marks: [Mark]) -> Expr {
 
   extracted = extract(expr, marks)
   extracted.shape.fill(extracted.bindings)
+}
+
+// Expressions that differ at a structural position never share a shape. That includes a position
+// that only one of them has.
+pub fn share_a_shape(a: Expr, b: Expr, marks: [Mark], path: [Size]) -> Bool {
+  claim if structural_at(a, path, marks) != structural_at(b, path, marks) { not result }
+
+  shape = extract(a, marks).shape
+  is_shared = shape == extract(b, marks).shape
+  if is_shared {
+    proof kept_alike(shape, a, b, path, marks)
+  }
+
+  is_shared
 }

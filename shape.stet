@@ -35,6 +35,7 @@ data Reference { spelling: Text, level: Level? }
 // Whatever is at a position that one of `marks` names stays in the shape, exactly as it's written.
 pub fn extract(expr: Expr, marks: [Mark] = []) -> Extracted {
   claim result.shape.spells(expr, result.bindings.values, result.bindings.names)
+  claim result.shape.keeps(expr, marks)
 
   var bindings = Bindings {}, scope = List<Text>()
   root = lift(expr, marks, edit scope, edit bindings)
@@ -77,6 +78,7 @@ fn lift(expr: Expr, marks: [Mark], edit scope: List<Text>, edit lifted: Bindings
   claim (old lifted.values).is_prefix_of(lifted.values)
     and (old lifted.names).is_prefix_of(lifted.names)
   claim node_spells(result, expr, scope, lifted.values, lifted.names)
+  claim node_keeps(result, expr, marks)
 
   match expr {
     :literal(_) => lift_value(expr, edit lifted)
@@ -112,6 +114,7 @@ fn lift_each(
   claim (old lifted.values).is_prefix_of(lifted.values)
     and (old lifted.names).is_prefix_of(lifted.names)
   claim result.size == exprs.size
+  claim every at, node in result { child_keeps(node, exprs[at], operator, at, marks) }
   claim every at, node in result {
     node_spells(node, exprs[at], scope, lifted.values, lifted.names)
   }
@@ -119,6 +122,7 @@ fn lift_each(
   var nodes = List<Node>()
   for at, expr in exprs {
     invariant nodes.size == at and scope == old scope
+    invariant every done, node in nodes { child_keeps(node, exprs[done], operator, done, marks) }
     invariant (old lifted.values).is_prefix_of(lifted.values)
       and (old lifted.names).is_prefix_of(lifted.names)
     invariant every done, node in nodes {

@@ -139,3 +139,10 @@ spec fn child_keeps(node: Node, expr: Expr, operator: Str?, at: Int, marks: [Mar
     node_keeps(node, expr, marks)
   }
 }
+
+// Whether the group with this id has the expression's shape, and its pattern admits the values.
+pub spec fn Workload.covers(self, id: Size, extracted: Extracted) -> Bool {
+  id < @tallies.size
+    and @tallies.key_at(id) == extracted.shape
+    and @tallies.value_at(id).pattern.admits(extracted.bindings.values)
+}

@@ -11,18 +11,49 @@ pub type Pattern {
   pub readonly sources: List<Source>,
   pub readonly first_slots: List<Size>,  // The first slot that uses each parameter.
 }
+  claim every source in @sources {
+    if source is :parameter(parameter) { parameter < @first_slots.size }
+  }
+  claim every parameter, slot in @first_slots {
+    slot < @sources.size and @sources[slot] is :parameter(used) and used == parameter
+  }
 
 pub fn Pattern.new(row: [Expr]) -> Pattern {
+  claim result.admits(row)
+  claim every source in result.sources { source is :constant(_) }
+
   Pattern { sources: row.map(value => Source.constant(value)), first_slots: [] }
 }
 
 // Loosens the pattern just enough to admit one more row.
 pub fn Pattern.widened(self, row: [Expr]) -> Pattern {
   require row.size == @sources.size
+  claim result.admits(row)
+  claim every earlier: List<Expr> {
+    if @admits(earlier) { result.admits(earlier) }
+  }
 
   // Two slots go on sharing a parameter if they had the same source, and are equal in this row.
   var parameters = Map<(Source, Expr), Size>(), sources = List<Source>()
   for slot, source in @sources {
+    invariant sources.size == slot
+    invariant every parameter, entry in parameters.entry_list() {
+      entry.value < slot
+        and entry.key.0 == @sources[entry.value]
+        and entry.key.1 == row[entry.value]
+        and sources[entry.value] is :parameter(used)
+        and used == parameter
+    }
+
+    invariant every done, chosen in sources {
+      match chosen {
+        :constant(value) => @sources[done] == chosen and row[done] == value
+        :parameter(parameter) => parameter < parameters.size
+          and parameters.key_at(parameter).0 == @sources[done]
+          and parameters.key_at(parameter).1 == row[done]
+      }
+    }
+
     if source is :constant(value) and value == row[slot] {
       sources.push(source)
     } else {
@@ -44,6 +75,10 @@ pub fn Pattern.equal_slots(self) -> List<List<Size>> {
 // Returns the value of each parameter in `row`, or none if the pattern doesn't admit the row.
 pub fn Pattern.arguments_in(self, row: [Expr]) -> List<Expr>? {
   require row.size == @sources.size
+  claim (result is not none) == @admits(row)
+  claim if result is some(found) {
+    found == @first_slots.map(slot => row[slot]) and @row_for(found) == row
+  }
 
   arguments = @first_slots.map(slot => row[slot])
   if @row_for(arguments) == row { arguments } else { none }
@@ -56,4 +91,13 @@ pub fn Pattern.row_for(self, arguments: [Expr]) -> List<Expr> {
     :constant(value) => value
     :parameter(parameter) => arguments[parameter]
   })
+}
+
+pub spec fn Pattern.admits(self, row: [Expr]) -> Bool {
+  row.size == @sources.size and every slot, source in @sources {
+    match source {
+      :constant(value) => row[slot] == value
+      :parameter(parameter) => row[slot] == row[@first_slots[parameter]]
+    }
+  }
 }

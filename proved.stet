@@ -1,6 +1,6 @@
 // The package's promises, stated for its real functions. This file is only here for its proofs.
 
-import ./shapes { Expr, Mark, extract, kept_alike, structural_at }
+import ./shapes { Expr, Mark, Workload, extract, kept_alike, structural_at }
 
 // Filling a shape with its extracted values and names restores the expression exactly.
 pub fn extract_then_fill(expr: Expr, marks: [Mark]) -> Expr {
@@ -22,4 +22,22 @@ pub fn share_a_shape(a: Expr, b: Expr, marks: [Mark], path: [Size]) -> Bool {
   }
 
   is_shared
+}
+
+// A tightened template fits every expression in its group, and restores it exactly, whatever was
+// added before or after it.
+pub fn add_then_refill(edit workload: Workload, expr: Expr, later: [Expr]) -> Expr? {
+  claim succeeds and result == expr
+
+  extracted = extract(expr, workload.marks)
+  id = workload.add(expr)
+  for other in later {
+    invariant workload.marks == old workload.marks and workload.covers(id, extracted)
+
+    workload.add(other)
+  }
+
+  group = try workload.group(id)
+  if not group.template.fits(expr) { return none }
+  group.template.fill(try group.template.extract(expr))
 }

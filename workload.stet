@@ -3,7 +3,7 @@
 part of shapes
 
 // It keeps a summary for each shape, and not the expressions, so it only grows with new shapes.
-pub type Workload { marks: List<Mark>, tallies: Map<Shape, Tally> }
+pub type Workload { pub readonly marks: List<Mark>, tallies: Map<Shape, Tally> }
 
 type Tally { count: Int, pattern: Pattern }
 
@@ -26,6 +26,14 @@ pub fn Workload.new(take marks: List<Mark> = []) -> Workload { Workload { marks,
 
 // Returns the id of the group that `expr` joined.
 pub fn Workload.add(edit self, expr: Expr) -> ignorable Size {
+  claim @marks == old @marks
+  claim @covers(result, extract(expr, @marks))
+  claim every id: Size {
+    every earlier: Extracted {
+      if (old self).covers(id, earlier) { @covers(id, earlier) }
+    }
+  }
+
   Extracted { shape, bindings } = extract(expr, @marks)
   if @tallies.position(shape) is some(id) {
     edit tally = @tallies.value_at(id)

@@ -33,6 +33,17 @@ pub fn Pattern.widened(self, row: [Expr]) -> Pattern {
     if @admits(earlier) { result.admits(earlier) }
   }
 
+  // It loosens nothing else.
+  claim every slot, source in @sources {
+    if source is :constant(value) and value == row[slot] { result.sources[slot] == source }
+  }
+
+  claim every i in 0..row.size {
+    every j in 0..row.size {
+      (result.sources[i] == result.sources[j]) == (@sources[i] == @sources[j] and row[i] == row[j])
+    }
+  }
+
   // Two slots go on sharing a parameter if they had the same source, and are equal in this row.
   var parameters = Map<(Source, Expr), Size>(), sources = List<Source>()
   for slot, source in @sources {
@@ -49,6 +60,7 @@ pub fn Pattern.widened(self, row: [Expr]) -> Pattern {
       match chosen {
         :constant(value) => @sources[done] == chosen and row[done] == value
         :parameter(parameter) => parameter < parameters.size
+          and not (@sources[done] is :constant(value) and value == row[done])
           and parameters.key_at(parameter).0 == @sources[done]
           and parameters.key_at(parameter).1 == row[done]
       }

@@ -123,10 +123,6 @@ fn build_each(nodes: [Node], bindings: Bindings, edit scope: List<Text>) -> List
   for done, next in nodes {
     invariant exprs.size == done and scope == old scope
     invariant every at, expr in exprs {
-      node_spells(nodes[at], expr, scope, bindings.values, bindings.names)
-    }
-
-    invariant every at, expr in exprs {
       every other: Expr {
         if node_spells(nodes[at], other, scope, bindings.values, bindings.names) { other == expr }
       }

@@ -36,7 +36,10 @@ proof fn node_kept_alike(node: Node, a: Expr, b: Expr, path: [Size], marks: [Mar
   step = path.first() else return
   match (node, a, b) {
     (:slot(_), _, _) => {
+      // Both expressions are constants here, so the path reaches nothing structural in either.
       constant_has_no_structure(a, path, marks)
+
+      // The same holds for b.
       constant_has_no_structure(b, path, marks)
     }
     (:list(nodes), :list(xs), :list(ys)) if step < nodes.size => {

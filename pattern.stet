@@ -48,6 +48,8 @@ pub fn Pattern.widened(self, row: [Expr]) -> Pattern {
   var parameters = Map<(Source, Expr), Size>(), sources = List<Source>()
   for slot, source in @sources {
     invariant sources.size == slot
+
+    // Each parameter is listed under the old source and the new value of its first slot.
     invariant every parameter, entry in parameters.entry_list() {
       entry.value < slot
         and entry.key.0 == @sources[entry.value]

@@ -122,9 +122,6 @@ fn lift_each(
   var nodes = List<Node>()
   for at, expr in exprs {
     invariant nodes.size == at and scope == old scope
-    invariant every done, node in nodes { child_keeps(node, exprs[done], operator, done, marks) }
-    invariant (old lifted.values).is_prefix_of(lifted.values)
-      and (old lifted.names).is_prefix_of(lifted.names)
     invariant every done, node in nodes {
       node_spells(node, exprs[done], scope, lifted.values, lifted.names)
     }

@@ -12,3 +12,14 @@
 4. Expressions share a shape exactly when they differ only in the values of their literals, the contents of their literal lists and the spelling of their local names.
 5. The report is true and complete: each expression is counted once, and a slot is called constant, or equal to another, exactly when it was so in every expression of the group.
 6. Filling never gives me an expression of some other shape. A value of the wrong type is refused, and so is a name that would change what another name refers to.
+
+## Other rules that a user would notice
+- A list of literal lists, such as the rows of an insert, is a literal list too. A list with anything else in it keeps its length, and its literals get slots of their own.
+- `null` is a type of its own, so `x = null` and `x = 1` have different shapes.
+- Values are equal only if they're written alike. Floats are compared by their bits, lists in order, and custom literals by their spelling. Names and operators are case-sensitive.
+- A name refers to the innermost `bind` of its spelling. Any other name stays in the shape.
+- Filling refuses a new name for a `bind` that a structural position refers to.
+- A structural position that holds a local name fixes that name, and not the value that's bound to it.
+- A mark for an operator or a position that doesn't occur has no effect.
+- A template leaves local names free, even if every expression in its group used the same ones.
+- Groups of the same size are listed in the order that they were first seen.

@@ -1,2 +1,64 @@
 # shapes
-Lifts the literals out of expression trees so that similar ones share a shape, and learns from a workload which positions really vary.
+A Stet package that lifts the literals out of expression trees so that similar ones share a shape, and learns from a workload which positions really vary.
+
+Add it with `stet add PATH/TO/THIS/FOLDER local/shapes`, and translate your queries or formulas into its `Expr`:
+
+```stet
+import local/shapes { Bindings, Expr, Workload, call, extract, int, list, name, text }
+
+fn query(user: Int, items: List<Int>) -> Expr {
+  call("orders", [text("eu"), int(user), int(user), list(items.map(int)), call("limit", [int(10)])])
+}
+
+fn main() {
+  extracted = extract(call("=", [name("id"), int(7)]))
+  Console.print("{extracted.shape}")                           // =(id, $0:int)
+  Console.print("{extracted.shape.fill(extracted.bindings)}")  // =(id, 7)
+
+  var workload = Workload([:argument("limit", 0)])  // The limit is structural.
+  workload.add(query(17, [1, 2, 3]))
+  workload.add(query(42, []))
+
+  group = workload.groups()[0]
+  Console.print("{group.shape}")        // orders($0:text, $1:int, $2:int, $3:list, limit({10}))
+  Console.print("{group.equal_slots}")  // [[1, 2]]
+  Console.print("{group.template}")     // orders("eu", $0:int, $0:int, $1:list, limit({10}))
+
+  filled = group.template.fill(Bindings { values: [int(5), list([int(9)])] })
+  Console.print("{filled}")  // orders("eu", 5, 5, [9], limit(10))
+}
+```
+demo/main.stet is a longer example, with local names.
+
+## Using it
+| Call | What it does |
+|-|-|
+| `null`, `bool`, `int`, `float`, `text`, `custom` | Make a literal. `custom("date", "2027-01-08")` is for a type of your own. |
+| `name`, `list`, `call`, `bind` | Make the rest of a tree. `bind("x", body)` makes `x` local to `body`, so `let x = 1 in x` is `call("let", [int(1), bind("x", name("x"))])`. |
+| `extract(expr, marks)` | Returns the `shape`, and the `bindings`: a value for each slot and a name for each `bind`. Shapes can be compared, and be a Map's keys. |
+| `shape.fill(bindings)` | Puts an expression together. It fails on a wrong count or type, or a name that would change what another refers to. |
+| `Workload(marks)`, `add(expr)` | Groups expressions as they come, and returns each one's group id. It keeps a summary of each shape, and not the expressions. |
+| `workload.groups()`, `group(id)` | Report each group's `shape`, `count`, `constant_slots`, `equal_slots` and `template`, the largest group first. |
+| `template.fits(expr)`, `extract(expr)`, `fill(bindings)`, `parameters()` | Use the tighter template, where constant slots hold their values and equal slots share a parameter. |
+
+A mark is `:argument(operator, position)`, or `:arguments_from(operator, position)` for that argument and all later ones. Positions count from 0. The whole argument stays in the shape as it's written. To mark one place in one expression, wrap it in an operator of your own and mark that.
+
+In print, `$0:int` is a slot, `#0` is a local name and `{…}` is a structural position. The notation is for people, and isn't read back.
+
+A template only knows what it has seen: in a group of one, every slot is constant. So look at `count` before you rely on it. Reports and templates hold real values from the workload, so take care where you log them.
+
+## What's proved
+These hold for every expression and every set of marks, for calls that return. That no call panics is only tested. The first three are in proved.stet.
+- Filling a shape with its extracted values and names succeeds, and restores the expression exactly.
+- Expressions that differ at a structural position never share a shape.
+- The template of the group that an expression joined fits it and restores it exactly, whatever is added before or after.
+- Filling a shape only succeeds if each value has its slot's type, and each name outside the structural positions still refers to the same `bind`, or to none.
+- The step that widens a group's summary for one more expression loosens no more than it has to: a constant slot that has its value again stays constant, and equal slots that are equal again stay equal.
+
+## What's only tested
+- That similar expressions do share a shape, and that filling in other names never changes the shape, even at a structural position. Both are checked on random trees, the first against a model.
+- The counts, the order of groups, and the `constant_slots` and `equal_slots` of a whole workload, which are compared with whole columns of values.
+- That a template refuses what breaks its pattern, and how everything prints.
+
+## Size
+test/scale.stet runs 200,000 queries, 50,000 shapes and single expressions of 200,000 nodes. A small query takes about 2 µs to add. The calls recurse, so an expression's depth is limited by the stack, and overflowing it is a panic. 50,000 levels have worked in a native build. Time is linear in an expression's size, times how deeply its binds or its non-literal lists nest, so limit the depth in your parser if the input is untrusted.

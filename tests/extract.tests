@@ -34,3 +34,9 @@ test "operators, names and the number of arguments are part of the shape" {
   expect shape_of(call("f", [int(1)])) != shape_of(call("f", [int(1), int(2)]))
   expect shape_of(name("a")) != shape_of(name("b"))
 }
+
+test "shapes can be a Map's keys" {
+  var counts = Map<Shape, Int>()
+  for expr in [int(1), text("a"), int(2)] { counts.increment(shape_of(expr)) }
+  expect counts.values() == [2, 1]
+}

@@ -1,4 +1,4 @@
-import shapes { Bindings, Expr, Shape, bind, call, extract, int, name }
+import shapes { Bindings, Counts, Expr, Shape, bind, call, extract, int, name }
 
 fn shape_of(expr: Expr) -> Shape { extract(expr).shape }
 
@@ -37,10 +37,19 @@ test "a name that looks like a standard one isn't taken for it" {
 test "a shape can be filled with other names" {
   shape = shape_of(difference("a", "b", "a", "b"))
   expect shape.fill(Bindings { names: ["b", "a"] }) == difference("b", "a", "b", "a")
-  expect shape.fill(Bindings { names: ["a"] }) fails :wrong_name_count(_)
-  expect shape_of(int(1)).fill(Bindings { values: [int(1)], names: ["a"] }) fails :wrong_name_count(
-    _
-  )
+}
+
+test "too few or too many names are refused" {
+  shape = shape_of(difference("a", "b", "a", "b"))
+  given = each(0, 1, 3)
+  names = List.filled_by(given, n => "x{n}")
+  expect shape.fill(Bindings { names }) fails :wrong_name_count(counts)
+    and counts == Counts { expected: 2, given }
+}
+
+test "a shape with no binds takes no names" {
+  bindings = Bindings { values: [int(1)], names: ["a"] }
+  expect shape_of(int(1)).fill(bindings) fails :wrong_name_count(Counts { expected: 0, given: 1 })
 }
 
 test "a name that would capture another is refused" {

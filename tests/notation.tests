@@ -1,4 +1,4 @@
-import shapes { bind, bool, call, custom, float, int, list, name, null, text }
+import shapes { bind, bool, call, custom, extract, float, int, list, name, null, text }
 
 test "a tree prints as nested calls" {
   query = call("and", [call("=", [name("u.id"), int(-7)]), call("in", [name("tag"), list([])])])
@@ -21,4 +21,32 @@ test "odd names and texts are quoted" {
 test "floats are compared by their bits" {
   expect float(0.0 / 0.0) == float(0.0 / 0.0)
   expect float(0.0) != float(-0.0)
+}
+
+test "a local name prints as its bind's number, and not as its depth" {
+  kept = call("keep", [list([name("b"), name("n"), name("a"), name("b")])])
+  expr = call("f", [bind("x", name("x")), bind("a", bind("b", call("g", [name("a"), kept])))])
+  shape = extract(expr, [:argument("keep", 0)]).shape
+  expect "{shape}" == `f(#0 => #0, #1 => #2 => g(#1, keep({[b, n, a, b]; b is #2; a is #1})))`
+}
+
+test "an odd name is quoted wherever it's printed" {
+  odd = each("", "a b", "#0", "1st", "a-b", "é", "true", "false", "NaN", "Infinity")
+  quoted = "name\"{odd}\""
+  expr = call(odd, [name(odd), bind(odd, call("keep", [name(odd)]))])
+  expect "{expr}" == "{quoted}({quoted}, {quoted} => keep({quoted}))"
+
+  shape = extract(expr, [:argument("keep", 0)]).shape
+  expect "{shape}" == "{quoted}({quoted}, #0 => keep(\{{quoted}; {quoted} is #0}))"
+  expect "{custom(odd, "\"")}" == "{quoted} \"\\\"\""
+}
+
+test "words and symbols aren't quoted" {
+  plain = each("_", "Z", "a_9.z", "<=", "+-*/%<>=!&|^~?@")
+  expect "{name(plain)}" == plain
+}
+
+test "a float never prints like an int" {
+  floats = list([float(0.0), float(-3.0), float(1e15), float(1e300), float(-F64.infinity())])
+  expect "{floats}" == "[0.0, -3.0, 1000000000000000.0, 1e+300, -Infinity]"
 }

@@ -1,5 +1,5 @@
 import random
-import shapes { Bindings, Expr, Template, Workload, bind, call, extract, int, name, text }
+import shapes { Bindings, Counts, Expr, Template, Workload, bind, call, extract, int, name, text }
 import ./samples { sample_expr, sample_marks, varied }
 
 fn query(
@@ -45,8 +45,11 @@ test "a template's failures are about its parameters" {
     1,
     :text,
   )
-  expect learned().fill(Bindings { values: [int(1)], names: ["r"] }) fails :wrong_value_count(_)
-  expect learned().fill(Bindings { values: [int(1), text("")] }) fails :wrong_name_count(_)
+
+  one_value = Bindings { values: [int(1)], names: ["r"] }
+  expect learned().fill(one_value) fails :wrong_value_count(Counts { expected: 2, given: 1 })
+  no_names = Bindings { values: [int(1), text("")] }
+  expect learned().fill(no_names) fails :wrong_name_count(Counts { expected: 1, given: 0 })
 }
 
 test "each expression of a mixed workload is counted once, and restored by its group's template" {

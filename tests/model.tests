@@ -1,7 +1,7 @@
 // Compares shapes with a model that looks at two expressions side by side, and extracts nothing.
 
 import random
-import shapes { Bindings, Expr, Literal, extract }
+import shapes { Bindings, Expr, Literal, Mark, extract }
 import ./samples { sample_expr, sample_marks, sample_name, varied }
 
 fn is_constant(expr: Expr) -> Bool {
@@ -26,47 +26,62 @@ fn mean_the_same(a: Str, b: Str, binds: [(Text, Text)]) -> Bool {
   a == b
 }
 
-fn are_alike(a: Expr, b: Expr, binds: List<(Text, Text)>, is_marked: Bool) -> Bool {
-  if is_marked and a != b { return false }
+fn is_marked(operator: Str, at: Int, marks: [Mark]) -> Bool {
+  marks.has(:argument(operator, at))
+    or marks.any(
+      mark => mark is :arguments_from(marked, first) and marked == operator and first <= at
+    )
+}
+
+fn are_alike(a: Expr, b: Expr, binds: List<(Text, Text)>, marks: [Mark]) -> Bool {
   match (a, b) {
     (:literal(x), :literal(y)) => have_same_type(x, y)
     (:name(x), :name(y)) => mean_the_same(x, y, binds)
     (:list(_), :list(_)) if is_constant(a) and is_constant(b) => true
-    (:list(xs), :list(ys)) => are_all_alike("", xs, ys, binds)
-    (:call(f, xs), :call(g, ys)) => f == g and are_all_alike(f, xs, ys, binds)
-    (:bind(x, left), :bind(y, right)) => are_alike(left, right, [(x, y)] + binds, false)
+    (:list(xs), :list(ys)) => are_all_alike(none, xs, ys, binds, marks)
+    (:call(f, xs), :call(g, ys)) => f == g and are_all_alike(f, xs, ys, binds, marks)
+    (:bind(x, left), :bind(y, right)) => are_alike(left, right, [(x, y)] + binds, marks)
     else => false
   }
 }
 
-fn are_all_alike(operator: Str, xs: [Expr], ys: [Expr], binds: List<(Text, Text)>) -> Bool {
+fn are_all_alike(
+  operator: Str?,
+  xs: [Expr],
+  ys: [Expr],
+  binds: List<(Text, Text)>,
+  marks: [Mark],
+) -> Bool {
   if xs.size != ys.size { return false }
   for at, x in xs {
-    is_marked = (operator == "round" and at == 1) or (operator == "order_by" and at >= 2)
-    if not are_alike(x, ys[at], binds, is_marked) { return false }
+    if operator is some(called) and is_marked(called, at, marks) and x != ys[at] { return false }
+    if not are_alike(x, ys[at], binds, marks) { return false }
   }
 
   true
 }
 
 test "expressions share a shape exactly when the model finds them alike" {
-  var rng = random.new(1), alike = 0, unlike = 0
-  for _ in 0..5000 {
+  var rng = random.new(1), alike = 0, unlike = 0, unlike_by_marks = 0
+  for _ in 0..20_000 {
+    marks = sample_marks(edit rng)
     a = sample_expr(edit rng)
     b = varied(a, edit rng)
-    expected = are_alike(a, b, [], false)
-    expect (extract(a, sample_marks).shape == extract(b, sample_marks).shape) == expected
+    expected = are_alike(a, b, [], marks)
+    expect (extract(a, marks).shape == extract(b, marks).shape) == expected
     if not expected { unlike += 1 } else if a != b { alike += 1 }
+    if not expected and are_alike(a, b, [], []) { unlike_by_marks += 1 }
   }
 
-  expect alike > 300 and unlike > 300
+  expect alike > 1000 and unlike > 1000 and unlike_by_marks > 50
 }
 
 test "a shape is restored with its own names, and other names never change it" {
   var rng = random.new(2), refused = 0, renamed = 0
-  for _ in 0..5000 {
+  for _ in 0..10_000 {
+    marks = sample_marks(edit rng)
     expr = sample_expr(edit rng)
-    extracted = extract(expr, sample_marks)
+    extracted = extract(expr, marks)
     expect extracted.shape.fill(extracted.bindings) == expr
 
     names = extracted.bindings.names.map(_ => sample_name(edit rng))
@@ -77,7 +92,7 @@ test "a shape is restored with its own names, and other names never change it" {
       continue
     }
 
-    again = extract(filled, sample_marks)
+    again = extract(filled, marks)
     expect again.shape == extracted.shape and again.bindings == bindings
     if filled != expr { renamed += 1 }
   }

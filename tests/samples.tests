@@ -1,28 +1,50 @@
 // Random expressions from a tiny vocabulary, so that names clash and values repeat.
 
 import random { Rng }
-import shapes { Expr, Mark, bind, call, custom, int, list, name, null, text }
+import shapes { Expr, Mark, bind, bool, call, custom, float, int, list, name, null, text }
 
-pub const sample_marks: List<Mark> = [:argument("round", 1), :arguments_from("order_by", 2)]
+pub fn sample_name(edit rng: Rng) -> Text { ["a", "b", "A"][rng.below(3)] }
 
-pub fn sample_name(edit rng: Rng) -> Text { ["a", "b", "c"][rng.below(3)] }
+fn sample_operator(edit rng: Rng) -> Text { ["f", "F", ""][rng.below(3)] }
 
-fn sample_literal(edit rng: Rng) -> Expr {
-  match rng.below(8) {
-    0 => null()
-    1 => text(sample_name(edit rng))
-    2 => custom(sample_name(edit rng), "1")
-    else => int(rng.below(2))
-  }
+// These may be none at all, overlap, or name a position that no call has.
+pub fn sample_marks(edit rng: Rng) -> List<Mark> {
+  List.filled_by(rng.below(4), _ => {
+    operator = sample_operator(edit rng)
+    position = rng.below(5)
+    if rng.below(2) == 0 {
+      Mark.argument(operator, position)
+    } else {
+      Mark.arguments_from(operator, position)
+    }
+  })
+}
+
+// Each row has values of one type.
+pub const sample_values: List<List<Expr>> = [
+  [null()],
+  [bool(false), bool(true)],
+  [int(0), int(1), int(2)],
+  [float(0.0), float(-0.0), float(0.0 / 0.0)],
+  [text(""), text("a"), text("A")],
+  [custom("date", "1"), custom("date", "01")],
+  [custom("int", "1"), custom("int", "")],
+  [list([]), list([int(0), null()]), list([null(), int(0)]), list([list([])])],
+]
+
+pub fn one_of(exprs: [Expr], edit rng: Rng) -> Expr { exprs[rng.below(exprs.size)] }
+
+fn sample_value(edit rng: Rng) -> Expr {
+  one_of(sample_values[rng.below(sample_values.size)], edit rng)
 }
 
 pub fn sample_expr(edit rng: Rng, depth: Int = 4) -> Expr {
   match rng.below(if depth > 0 { 10 } else { 3 }) {
-    0 | 1 => sample_literal(edit rng)
-    2 => name(sample_name(edit rng))
+    0 => sample_value(edit rng)
+    1 | 2 => name(sample_name(edit rng))
     3 => list(sample_exprs(edit rng, depth - 1))
-    4 | 5 => bind(sample_name(edit rng), sample_expr(edit rng, depth - 1))
-    else => call(["f", "round", "order_by"][rng.below(3)], sample_exprs(edit rng, depth - 1))
+    4..=6 => bind(sample_name(edit rng), sample_expr(edit rng, depth - 1))
+    else => call(sample_operator(edit rng), sample_exprs(edit rng, depth - 1))
   }
 }
 
@@ -32,17 +54,33 @@ fn sample_exprs(edit rng: Rng, depth: Int) -> List<Expr> {
 
 // Makes a few small changes, which may or may not change the shape.
 pub fn varied(expr: Expr, edit rng: Rng) -> Expr {
+  if rng.below(40) == 0 { return sample_expr(edit rng, 1) }
+
   changes = rng.below(4) == 0
   match expr {
-    :literal(:int(_)) if changes => int(rng.below(3))
-    :literal(_) if rng.below(12) == 0 => sample_literal(edit rng)
+    :literal(_) if rng.below(12) == 0 => sample_value(edit rng)
+    :literal(_) if changes and sample_values.first_where(row => row.has(expr)) is some(row) => {
+      one_of(row, edit rng)
+    }
     :name(_) if changes => name(sample_name(edit rng))
     :literal(_) | :name(_) => expr
     :list(items) if changes => list(items + [int(0)])
-    :list(items) => list(items.map(item => varied(item, edit rng)))
-    :call(operator, arguments) => call(operator, arguments.map(each => varied(each, edit rng)))
+    :list(items) => list(varied_each(items, edit rng))
+    :call(operator, arguments) => match rng.below(30) {
+      0 => call(sample_operator(edit rng), arguments)
+      1 => call(operator, arguments + [sample_value(edit rng)])
+      2 if not arguments.is_empty() => call(operator, arguments[..arguments.size - 1])
+      3 => call(operator, arguments.reversed())
+      4 => list(arguments)
+      else => call(operator, varied_each(arguments, edit rng))
+    }
+    :bind(outer, :bind(inner, body)) if changes => bind(inner, bind(outer, body))
     :bind(local, body) => {
       bind(if changes { sample_name(edit rng) } else { local }, varied(body, edit rng))
     }
   }
+}
+
+fn varied_each(exprs: [Expr], edit rng: Rng) -> List<Expr> {
+  exprs.map(expr => varied(expr, edit rng))
 }

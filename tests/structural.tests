@@ -60,6 +60,30 @@ test "filling can't change what a structural name refers to" {
   expect shape_of(shape.fill(Bindings { values, names: ["a", "z"] })) == shape
 }
 
+// Each of these uses an `a` that it doesn't bind.
+const uses_of_a: List<Expr> = [
+  list([name("a")]),
+  list([int(1), list([name("n"), name("a")])]),
+  call("f", [name("n"), name("a")]),
+  bind("x", name("a")),
+  call("f", [bind("a", name("a")), name("a")]),
+  call("f", [name("a"), bind("a", name("a"))]),
+  bind("x", call("f", [bind("a", bind("y", name("x"))), name("a")])),
+  round(name("a")),
+]
+
+test "a local name is found wherever it is in a structural position" {
+  kept = round(uses_of_a[each(0..uses_of_a.size)])
+  shape = shape_of(bind("a", bind("b", kept)))
+  expect shape != shape_of(bind("b", bind("a", kept)))
+  expect shape == shape_of(bind("a", bind("z", kept)))
+
+  values: List<Expr> = [float(1.25)]
+  expect shape.fill(Bindings { values, names: ["z", "b"] }) fails :structural_name("a")
+  expect shape.fill(Bindings { values, names: ["a", "a"] }) fails :captured("a")
+  expect shape_of(bind("b", kept)).fill(Bindings { values, names: ["a"] }) fails :captured("a")
+}
+
 test "an expression is restored under any marks" (expr: Expr, any_marks: List<Mark>) {
   extracted = extract(expr, any_marks)
   expect extracted.shape.fill(extracted.bindings) == expr

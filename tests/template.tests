@@ -57,7 +57,8 @@ test "each expression of a mixed workload is counted once, and restored by its g
   for _ in 0..200 {
     originals = List.filled_by(3, _ => sample_expr(edit rng))
     exprs = List.filled_by(20, _ => varied(originals[rng.below(3)], edit rng))
-    var workload = Workload(sample_marks)
+    marks = sample_marks(edit rng)
+    var workload = Workload(marks)
     ids = exprs.map(expr => workload.add(expr))
 
     groups = workload.groups()
@@ -66,7 +67,7 @@ test "each expression of a mixed workload is counted once, and restored by its g
       expect group.count == ids.count(id => id == group.id)
       for at, expr in exprs {
         is_member = ids[at] == group.id
-        expect (extract(expr, sample_marks).shape == group.shape) == is_member
+        expect (extract(expr, marks).shape == group.shape) == is_member
         expect group.template.fits(expr) == is_member
         if group.template.extract(expr) is some(bindings) {
           expect group.template.fill(bindings) == expr

@@ -20,6 +20,32 @@ test "groups are listed by size, and then by when they were first seen" {
   expect workload.group(3) is none
 }
 
+test "many groups are listed in order, with ties by their ids" {
+  var workload = Workload()
+  for round in 0..3 {
+    for id in 0..300 {
+      if id % 3 >= round { expect workload.add(equals("c{id}", int(round))) == id }
+    }
+  }
+
+  groups = workload.groups()
+  expect groups.size == 300
+  for at, group in groups {
+    expect group.count == 3 - at / 100
+    expect group.id == at % 100 * 3 + group.count - 1
+    expect workload.group(group.id) == group
+  }
+}
+
+test "a report doesn't change when more is added" {
+  var workload = Workload()
+  workload.add(equals("id", int(1)))
+  before = workload.groups()[0]
+  workload.add(equals("id", int(2)))
+  expect before.count == 1 and "{before.template}" == "=(id, 1)"
+  expect "{workload.groups()[0].template}" == "=(id, $0:int)"
+}
+
 test "a workload uses its marks" {
   var workload = Workload([:argument("=", 1)])
   for n in [1, 2, 2] { workload.add(equals("id", int(n))) }

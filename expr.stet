@@ -49,17 +49,35 @@ pub fn bind(local: Str, take body: Expr) -> Expr { :bind(local, body) }
 
 // Lists the names that `expr` uses but doesn't bind, each once, in the order that they appear.
 fn free_names(expr: Expr) -> List<Text> {
+  claim every spelling: Text { result.has(spelling) == is_free(spelling, expr) }
+
   var bound = List<Text>(), found = Set<Text>()
   add_free_names(expr, edit bound, edit found)
   found.keys()
 }
 
 fn add_free_names(expr: Expr, edit bound: List<Text>, edit found: Set<Text>) {
+  claim bound == old bound
+  claim every spelling: Text {
+    found.has(spelling)
+      == ((old found).has(spelling) or (is_free(spelling, expr) and not bound.has(spelling)))
+  }
+
   match expr {
     :literal(_) => {}
     :name(spelling) => if not bound.has(spelling) { found.add(spelling) }
     :list(children) | :call(_, children) => {
-      for child in children { add_free_names(child, edit bound, edit found) }
+      for at, child in children {
+        invariant bound == old bound
+        invariant every spelling: Text {
+          found.has(spelling)
+            == ((old found).has(spelling)
+              or (not bound.has(spelling)
+                and any done in 0..at { is_free(spelling, children[done]) }))
+        }
+
+        add_free_names(child, edit bound, edit found)
+      }
     }
     :bind(local, body) => {
       bound.push(local)

@@ -27,6 +27,23 @@ pub spec fn have_types(values: [Expr], slots: [SlotType]) -> Bool {
   values.size == slots.size and every at, value in values { has_type(value, slots[at]) }
 }
 
+// Whether `expr` uses this name outside every bind of it.
+pub spec fn is_free(spelling: Str, expr: Expr) -> Bool {
+  match expr {
+    :literal(_) => false
+    :name(written) => written == spelling
+    :list(children) | :call(_, children) => any child in children { is_free(spelling, child) }
+    :bind(local, body) => local != spelling and is_free(spelling, body)
+  }
+}
+
+// Whether there's a reference for each of the expression's free names, and for nothing else.
+spec fn lists_free_names(used: [Reference], expr: Expr) -> Bool {
+  every spelling: Text {
+    is_free(spelling, expr) == any reference in used { reference.spelling == spelling }
+  }
+}
+
 // Whether `expr` is this shape with these values and names in it.
 pub spec fn Shape.spells(self, expr: Expr, values: [Expr], names: [Text]) -> Bool {
   have_types(values, @slots)
@@ -102,7 +119,8 @@ pub spec fn structural_at(expr: Expr, path: [Size], marks: [Mark]) -> Expr? {
   }
 }
 
-// Whether the shape has all of the expression's structural positions, as they're written.
+// Whether the shape has all of the expression's structural positions, as they're written, and
+// knows each name that they use.
 pub spec fn Shape.keeps(self, expr: Expr, marks: [Mark]) -> Bool { node_keeps(@root, expr, marks) }
 
 spec fn node_keeps(node: Node, expr: Expr, marks: [Mark]) -> Bool {
@@ -121,7 +139,9 @@ spec fn node_keeps(node: Node, expr: Expr, marks: [Mark]) -> Bool {
         and arguments.size == nodes.size
         and every at, child in nodes {
           if is_marked(operator, at, marks) {
-            child is :structural(kept, _) and kept == arguments[at]
+            child is :structural(kept, used)
+              and kept == arguments[at]
+              and lists_free_names(used, kept)
           } else {
             node_keeps(child, arguments[at], marks)
           }
@@ -134,7 +154,7 @@ spec fn node_keeps(node: Node, expr: Expr, marks: [Mark]) -> Bool {
 // What `node_keeps` asks of one argument of `operator`, or of one item of a list.
 spec fn child_keeps(node: Node, expr: Expr, operator: Str?, at: Int, marks: [Mark]) -> Bool {
   if operator is some(called) and is_marked(called, at, marks) {
-    node is :structural(kept, _) and kept == expr
+    node is :structural(kept, used) and kept == expr and lists_free_names(used, kept)
   } else {
     node_keeps(node, expr, marks)
   }

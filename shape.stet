@@ -148,6 +148,7 @@ fn lift_each(
 // structural.
 fn references(expr: Expr, scope: [Text]) -> List<Reference> {
   claim every reference in result { refers_to(reference.spelling, reference.level, scope) }
+  claim lists_free_names(result, expr)
 
   free_names(expr).map(spelling => Reference { spelling, level: resolve(spelling, scope) })
 }

@@ -39,9 +39,9 @@ pub spec fn is_free(spelling: Str, expr: Expr) -> Bool {
 
 // Whether there's a reference for each of the expression's free names, and for nothing else.
 spec fn lists_free_names(used: [Reference], expr: Expr) -> Bool {
-  every spelling: Text {
-    is_free(spelling, expr) == any reference in used { reference.spelling == spelling }
-  }
+  free_names(expr) returns _
+    and used.size == free_names(expr).size
+    and every at, reference in used { reference.spelling == free_names(expr)[at] }
 }
 
 // Whether `expr` is this shape with these values and names in it.

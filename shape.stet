@@ -36,6 +36,7 @@ data Reference { spelling: Text, level: Level? }
 pub fn extract(expr: Expr, marks: [Mark] = []) -> Extracted {
   claim result.shape.spells(expr, result.bindings.values, result.bindings.names)
   claim result.shape.keeps(expr, marks)
+  claim result.shape.is_standard(marks)
 
   var bindings = Bindings {}, scope = List<Text>()
   root = lift(expr, marks, edit scope, edit bindings)
@@ -79,6 +80,11 @@ fn lift(expr: Expr, marks: [Mark], edit scope: List<Text>, edit lifted: Bindings
     and (old lifted.names).is_prefix_of(lifted.names)
   claim node_spells(result, expr, scope, lifted.values, lifted.names)
   claim node_keeps(result, expr, marks)
+  claim follows_marks(result, marks)
+  claim (result is :slot(_)) == is_constant(expr)
+  claim is_numbered(result, old lifted.values.size, old lifted.names.size)
+  claim lifted.values.size == old lifted.values.size + slots_in(result)
+  claim lifted.names.size == old lifted.names.size + binds_in(result)
 
   match expr {
     :literal(_) => lift_value(expr, edit lifted)
@@ -114,6 +120,21 @@ fn lift_each(
   claim (old lifted.values).is_prefix_of(lifted.values)
     and (old lifted.names).is_prefix_of(lifted.names)
   claim result.size == exprs.size
+  claim every at, node in result { child_follows_marks(node, operator, at, marks) }
+  claim every at, node in result {
+    if node is :slot(_) { is_constant(exprs[at]) }
+  }
+
+  claim every at, node in result {
+    is_numbered(
+      node,
+      old lifted.values.size + slots_before(result, at),
+      old lifted.names.size + binds_before(result, at),
+    )
+  }
+
+  claim lifted.values.size == old lifted.values.size + result.sum(node => slots_in(node))
+  claim lifted.names.size == old lifted.names.size + result.sum(node => binds_in(node))
   claim every at, node in result { child_keeps(node, exprs[at], operator, at, marks) }
   claim every at, node in result {
     node_spells(node, exprs[at], scope, lifted.values, lifted.names)

@@ -1,0 +1,87 @@
+// The form that `extract` gives every shape, for claims to name. An expression fills just one shape
+// of this form, which is why similar expressions share theirs.
+
+part of shapes
+
+pub spec fn Shape.is_standard(self, marks: [Mark]) -> Bool {
+  follows_marks(@root, marks)
+    and is_numbered(@root, 0, 0)
+    and slots_in(@root) == @slots.size
+    and binds_in(@root) == @name_count
+}
+
+// Whether just the marked arguments are structural, and every list of constants has been folded.
+spec fn follows_marks(node: Node, marks: [Mark]) -> Bool {
+  match node {
+    :slot(_) | :name(_) | :local(_) => true
+    :structural(_, _) => false  // Only a marked argument may be one.
+    :list(nodes) => (any child in nodes { child is not :slot(_) })
+      and every child in nodes { follows_marks(child, marks) }
+    :call(operator, nodes) => every at, child in nodes {
+      if is_marked(operator, at, marks) {
+        is_kept_whole(child)
+      } else {
+        follows_marks(child, marks)
+      }
+    }
+    :bind(_, inner) => follows_marks(inner, marks)
+  }
+}
+
+// What `follows_marks` asks of one argument of `operator`, or of one item of a list.
+spec fn child_follows_marks(node: Node, operator: Str?, at: Int, marks: [Mark]) -> Bool {
+  if operator is some(called) and is_marked(called, at, marks) {
+    is_kept_whole(node)
+  } else {
+    follows_marks(node, marks)
+  }
+}
+
+spec fn is_kept_whole(node: Node) -> Bool {
+  node is :structural(kept, used) and lists_free_names(used, kept)
+}
+
+// Whether slots and binds are each numbered from left to right, starting with these numbers.
+spec fn is_numbered(node: Node, first_slot: Int, first_bind: Int) -> Bool {
+  match node {
+    :slot(slot) => slot == first_slot
+    :structural(_, _) | :name(_) | :local(_) => true
+    :list(nodes) | :call(_, nodes) => every at, child in nodes {
+      is_numbered(child, first_slot + slots_before(nodes, at), first_bind + binds_before(nodes, at))
+    }
+    :bind(index, inner) => index == first_bind and is_numbered(inner, first_slot, first_bind + 1)
+  }
+}
+
+spec fn slots_in(node: Node) -> Int {
+  claim result >= 0
+
+  match node {
+    :slot(_) => 1
+    :structural(_, _) | :name(_) | :local(_) => 0
+    :list(nodes) | :call(_, nodes) => nodes.sum(child => slots_in(child))
+    :bind(_, inner) => slots_in(inner)
+  }
+}
+
+spec fn binds_in(node: Node) -> Int {
+  claim result >= 0
+
+  match node {
+    :slot(_) | :structural(_, _) | :name(_) | :local(_) => 0
+    :list(nodes) | :call(_, nodes) => nodes.sum(child => binds_in(child))
+    :bind(_, inner) => 1 + binds_in(inner)
+  }
+}
+
+spec fn slots_before(nodes: [Node], at: Int) -> Int {
+  require 0 <= at <= nodes.size
+
+  nodes[..at].sum(child => slots_in(child))
+}
+
+spec fn binds_before(nodes: [Node], at: Int) -> Int {
+  require 0 <= at <= nodes.size
+
+  nodes[..at].sum(child => binds_in(child))
+}

@@ -3,7 +3,7 @@
 
 pub module
 
-part expr, marks, shape, fill, workload, template, notation, meaning, standard, lemmas
+part expr, marks, shape, fill, workload, template, notation, meaning, alike, standard, lemmas
 
 import json
 import ./pattern { Pattern }

@@ -3,6 +3,11 @@
 
 part of shapes
 
+// Whether this is a standard shape, and the bindings that make `expr` of it.
+pub spec fn Extracted.is_from(self, expr: Expr, marks: [Mark]) -> Bool {
+  @shape.is_standard(marks) and @shape.spells(expr, @bindings.values, @bindings.names)
+}
+
 pub spec fn Shape.is_standard(self, marks: [Mark]) -> Bool {
   follows_marks(@root, marks)
     and is_numbered(@root, 0, 0)

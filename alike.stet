@@ -1,0 +1,62 @@
+// Which expressions ought to share a shape. This is only for claims, and it compares two
+// expressions side by side, so that it owes nothing to how shapes are made.
+
+part of shapes
+
+// Whether two expressions differ only in the values of their literals, the contents of their
+// literal lists and the spelling of their local names, and not at all at a structural position.
+pub spec fn are_alike(a: Expr, b: Expr, marks: [Mark]) -> Bool { alike_in(a, [], b, [], marks) }
+
+spec fn alike_in(a: Expr, a_scope: [Text], b: Expr, b_scope: [Text], marks: [Mark]) -> Bool {
+  if is_constant(a) or is_constant(b) { return have_same_type(a, b) }
+
+  match a {
+    :literal(_) => false
+    :name(x) => b is :name(y) and mean_the_same(x, a_scope, y, b_scope)
+    :list(xs) => b is :list(ys)
+      and xs.size == ys.size
+      and every at, x in xs { alike_in(x, a_scope, ys[at], b_scope, marks) }
+    :call(operator, xs) => b is :call(called, ys)
+      and called == operator
+      and xs.size == ys.size
+      and every at, x in xs {
+        if is_marked(operator, at, marks) {
+          x == ys[at] and means_the_same_in(x, a_scope, b_scope)
+        } else {
+          alike_in(x, a_scope, ys[at], b_scope, marks)
+        }
+      }
+    :bind(x, left) =>
+      b is :bind(y, right) and alike_in(left, a_scope + [x], right, b_scope + [y], marks)
+  }
+}
+
+spec fn have_same_type(a: Expr, b: Expr) -> Bool {
+  match a {
+    :literal(:null) => has_type(b, :null)
+    :literal(:bool(_)) => has_type(b, :bool)
+    :literal(:int(_)) => has_type(b, :int)
+    :literal(:float(_)) => has_type(b, :float)
+    :literal(:text(_)) => has_type(b, :text)
+    :literal(:custom(type_name, _)) => b is :literal(:custom(other, _)) and other == type_name
+    :list(_) => has_type(a, :list) and has_type(b, :list)
+    :name(_) | :call(_, _) | :bind(_, _) => false
+  }
+}
+
+// Two names mean the same if they refer to the same bind, or if they aren't local and are spelled
+// alike.
+spec fn mean_the_same(x: Str, x_scope: [Text], y: Str, y_scope: [Text]) -> Bool {
+  binder(x, x_scope) == binder(y, y_scope) and (binder(x, x_scope) is not none or x == y)
+}
+
+spec fn means_the_same_in(expr: Expr, a_scope: [Text], b_scope: [Text]) -> Bool {
+  every spelling: Text {
+    if is_free(spelling, expr) { binder(spelling, a_scope) == binder(spelling, b_scope) }
+  }
+}
+
+// The position of the innermost bind of this spelling, if there is one.
+spec fn binder(spelling: Str, scope: [Text]) -> Int? {
+  scope.find_last_where(local => local == spelling)
+}

@@ -1,7 +1,8 @@
 // The package's promises, stated for its real functions. This file is only here for its proofs.
 
 import ./shapes {
-  Expr, Mark, Workload, are_alike, extract, kept_alike, one_shape_means_alike, structural_at,
+  Expr, Mark, Workload, alike_means_one_shape, are_alike, extract, kept_alike,
+  one_shape_means_alike, structural_at,
 }
 
 // Filling a shape with its extracted values and names restores the expression exactly.
@@ -26,13 +27,15 @@ pub fn share_a_shape(a: Expr, b: Expr, marks: [Mark], path: [Size]) -> Bool {
   is_shared
 }
 
-// Expressions that share a shape differ only in their literals' values and their local names.
+// Expressions share a shape exactly when they differ only in the values of their literals, the
+// contents of their literal lists and the spelling of their local names.
 pub fn have_one_shape(a: Expr, b: Expr, marks: [Mark]) -> Bool {
-  claim if result { are_alike(a, b, marks) }
+  claim result == are_alike(a, b, marks)
 
   of_a = extract(a, marks)
   of_b = extract(b, marks)
   proof if of_a.shape == of_b.shape { one_shape_means_alike(a, of_a, b, of_b, marks) }
+  proof if are_alike(a, b, marks) { alike_means_one_shape(a, of_a, b, of_b, marks) }
   of_a.shape == of_b.shape
 }
 

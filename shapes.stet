@@ -3,7 +3,10 @@
 
 pub module
 
-part expr, marks, shape, fill, workload, template, notation, meaning, alike, standard, lemmas
+part expr, marks, shape, fill, workload, template, notation
+
+// These are only for the proofs.
+part meaning, alike, standard, lemmas, sharing
 
 import json
 import ./pattern { Pattern }

@@ -1,0 +1,186 @@
+// The inductions that show which expressions share a shape.
+
+part of shapes
+
+// Part of an expression, with the names of the binds around it and what was lifted from the whole.
+spec data Place { expr: Expr, scope: List<Text>, slots: List<SlotType>, bindings: Bindings }
+
+spec fn top(expr: Expr, extracted: Extracted) -> Place {
+  Place { expr, scope: [], slots: extracted.shape.slots, bindings: extracted.bindings }
+}
+
+// Steps into an item, an argument or a bind's body.
+spec fn Place.child(self, at: Int) -> Place {
+  match @expr {
+    :list(exprs) | :call(_, exprs) if 0 <= at < exprs.size => Place { ..self, expr: exprs[at] }
+    :bind(local, body) => Place { ..self, expr: body, scope: @scope + [local] }
+    else => self
+  }
+}
+
+spec fn Place.fills(self, node: Node) -> Bool {
+  have_types(@bindings.values, @slots)
+    and node_spells(node, @expr, @scope, @bindings.values, @bindings.names)
+}
+
+spec fn Place.is_like(self, other: Place, marks: [Mark]) -> Bool {
+  alike_in(@expr, @scope, other.expr, other.scope, marks)
+}
+
+proof fn only_slots_are_constant(node: Node, place: Place, marks: [Mark]) {
+  require place.fills(node), follows_marks(node, marks)
+  claim is_constant(place.expr) == (node is :slot(_))
+
+  if node is :list(nodes) and place.expr is :list(items) {
+    prove every at, child in nodes { is_constant(items[at]) == (child is :slot(_)) } by {
+      only_slots_are_constant(child, place.child(at), marks)
+    }
+  }
+}
+
+// Expressions that fill the same standard shape are alike.
+pub proof fn one_shape_means_alike(
+  a: Expr,
+  of_a: Extracted,
+  b: Expr,
+  of_b: Extracted,
+  marks: [Mark],
+) {
+  require of_a.is_from(a, marks), of_b.is_from(b, marks), of_a.shape == of_b.shape
+  claim are_alike(a, b, marks)
+
+  one_node_means_alike(of_a.shape.root, top(a, of_a), top(b, of_b), marks)
+}
+
+proof fn one_node_means_alike(node: Node, a: Place, b: Place, marks: [Mark]) {
+  require a.fills(node), b.fills(node), a.slots == b.slots, follows_marks(node, marks)
+  claim a.is_like(b, marks)
+
+  only_slots_are_constant(node, a, marks)
+  only_slots_are_constant(node, b, marks)
+  match node {
+    :list(nodes) | :call(_, nodes) => {
+      prove every at, child in nodes {
+        if follows_marks(child, marks) { a.child(at).is_like(b.child(at), marks) }
+      } by {
+        one_node_means_alike(child, a.child(at), b.child(at), marks)
+      }
+    }
+    :bind(_, inner) => one_node_means_alike(inner, a.child(0), b.child(0), marks)
+    else => {}
+  }
+}
+
+// Expressions that are alike can't fill two different standard shapes.
+pub proof fn alike_means_one_shape(
+  a: Expr,
+  of_a: Extracted,
+  b: Expr,
+  of_b: Extracted,
+  marks: [Mark],
+) {
+  require of_a.is_from(a, marks), of_b.is_from(b, marks), are_alike(a, b, marks)
+  claim of_a.shape == of_b.shape
+
+  alike_means_one_node(of_a.shape.root, top(a, of_a), of_b.shape.root, top(b, of_b), marks, 0, 0)
+  prove every slot, wanted in of_a.shape.slots { wanted == of_b.shape.slots[slot] } by {
+    alike_in_slot(of_a.shape.root, top(a, of_a), top(b, of_b), marks, 0, 0, slot)
+  }
+}
+
+proof fn alike_means_one_node(
+  m: Node,
+  a: Place,
+  n: Node,
+  b: Place,
+  marks: [Mark],
+  first_slot: Int,
+  first_bind: Int,
+) {
+  require a.fills(m), follows_marks(m, marks), is_numbered(m, first_slot, first_bind)
+  require b.fills(n), follows_marks(n, marks), is_numbered(n, first_slot, first_bind)
+  require a.is_like(b, marks)
+  claim m == n
+
+  only_slots_are_constant(m, a, marks)
+  only_slots_are_constant(n, b, marks)
+  if m is :list(ms) | :call(_, ms) and n is :list(ns) | :call(_, ns) {
+    // Two children are numbered from the same place if those before them are the same.
+    prove every at, child in ms {
+      if ms[..at] == ns[..at] { child == ns[at] }
+    } by {
+      prove slots_before(ms, at) == slots_before(ns, at)
+      prove binds_before(ms, at) == binds_before(ns, at)
+      if m is :call(operator, _) and is_marked(operator, at, marks) {
+        kept_whole_alike(child, a.child(at), ns[at], b.child(at))
+      } else {
+        next_slot = first_slot + slots_before(ms, at)
+        next_bind = first_bind + binds_before(ms, at)
+        alike_means_one_node(child, a.child(at), ns[at], b.child(at), marks, next_slot, next_bind)
+      }
+    }
+
+    equal_in_turn(ms, ns)
+  }
+
+  if m is :bind(_, left) and n is :bind(_, right) {
+    alike_means_one_node(left, a.child(0), right, b.child(0), marks, first_slot, first_bind + 1)
+  }
+}
+
+proof fn equal_in_turn(ms: [Node], ns: [Node]) {
+  require ms.size == ns.size
+  require every at in 0..ms.size {
+    if ms[..at] == ns[..at] { ms[at] == ns[at] }
+  }
+
+  claim ms == ns
+  decreases ms.size
+
+  if ms.size > 0 { equal_in_turn(ms[..ms.size - 1], ns[..ms.size - 1]) }
+}
+
+proof fn kept_whole_alike(m: Node, a: Place, n: Node, b: Place) {
+  require a.fills(m), is_kept_whole(m), b.fills(n), is_kept_whole(n)
+  require a.expr == b.expr, means_the_same_in(a.expr, a.scope, b.scope)
+  claim m == n
+}
+
+// Returns the child that has this slot, counting from the first child's first slot.
+spec fn child_with_slot(nodes: [Node], slot: Int) -> Int {
+  require 0 <= slot < slots_before(nodes, nodes.size)
+  claim 0 <= result < nodes.size
+  claim slots_before(nodes, result) <= slot < slots_before(nodes, result) + slots_in(nodes[result])
+
+  last = nodes.size - 1
+  if slot >= slots_before(nodes, last) { last } else { child_with_slot(nodes[..last], slot) }
+}
+
+proof fn alike_in_slot(
+  node: Node,
+  a: Place,
+  b: Place,
+  marks: [Mark],
+  first_slot: Int,
+  first_bind: Int,
+  slot: Int,
+) {
+  require a.fills(node), b.fills(node), follows_marks(node, marks), a.is_like(b, marks)
+  require is_numbered(node, first_slot, first_bind),
+    first_slot <= slot < first_slot + slots_in(node)
+  claim 0 <= slot < a.slots.size and slot < b.slots.size and a.slots[slot] == b.slots[slot]
+
+  only_slots_are_constant(node, a, marks)
+  only_slots_are_constant(node, b, marks)
+  match node {
+    :list(nodes) | :call(_, nodes) => {
+      at = child_with_slot(nodes, slot - first_slot)
+      next_slot = first_slot + slots_before(nodes, at)
+      next_bind = first_bind + binds_before(nodes, at)
+      alike_in_slot(nodes[at], a.child(at), b.child(at), marks, next_slot, next_bind, slot)
+    }
+    :bind(_, inner) =>
+      alike_in_slot(inner, a.child(0), b.child(0), marks, first_slot, first_bind + 1, slot)
+    else => {}
+  }
+}

@@ -1,8 +1,8 @@
 // The package's promises, stated for its real functions. This file is only here for its proofs.
 
 import ./shapes {
-  Expr, Mark, Workload, alike_means_one_shape, are_alike, extract, kept_alike,
-  one_shape_means_alike, structural_at,
+  Bindings, Expr, Extracted, extracts_one_way, Mark, Workload, alike_means_one_shape, are_alike,
+  extract, kept_alike, one_shape_means_alike, structural_at,
 }
 
 // Filling a shape with its extracted values and names restores the expression exactly.
@@ -37,6 +37,17 @@ pub fn have_one_shape(a: Expr, b: Expr, marks: [Mark]) -> Bool {
   proof if of_a.shape == of_b.shape { one_shape_means_alike(a, of_a, b, of_b, marks) }
   proof if are_alike(a, b, marks) { alike_means_one_shape(a, of_a, b, of_b, marks) }
   of_a.shape == of_b.shape
+}
+
+// Filling never gives an expression of some other shape, and it puts in just what it was given.
+pub fn fill_then_extract(expr: Expr, marks: [Mark], bindings: Bindings) -> Bool {
+  claim if succeeds { result }
+
+  given = Extracted { shape: extract(expr, marks).shape, bindings }
+  filled = given.shape.fill(bindings)
+  again = extract(filled, marks)
+  proof extracts_one_way(filled, given, again, marks)
+  again == given
 }
 
 // A tightened template fits every expression in its group, and restores it exactly, whatever was

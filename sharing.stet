@@ -184,3 +184,64 @@ proof fn alike_in_slot(
     else => {}
   }
 }
+
+// An expression fills just one standard shape, and with just one set of bindings.
+pub proof fn extracts_one_way(expr: Expr, one: Extracted, other: Extracted, marks: [Mark]) {
+  require one.is_from(expr, marks), other.is_from(expr, marks)
+  claim one == other
+
+  one_shape_means_alike(expr, one, expr, one, marks)
+  alike_means_one_shape(expr, one, expr, other, marks)
+  prove every slot, value in one.bindings.values { value == other.bindings.values[slot] } by {
+    same_value(one.shape.root, top(expr, one), top(expr, other), 0, 0, slot)
+  }
+
+  prove every index, local in one.bindings.names { local == other.bindings.names[index] } by {
+    same_name(one.shape.root, top(expr, one), top(expr, other), 0, 0, index)
+  }
+}
+
+proof fn same_value(node: Node, a: Place, b: Place, first_slot: Int, first_bind: Int, slot: Int) {
+  require a.fills(node), b.fills(node), a.expr == b.expr, is_numbered(node, first_slot, first_bind)
+  require first_slot <= slot < first_slot + slots_in(node)
+  claim a.bindings.values.get(slot) == b.bindings.values.get(slot)
+
+  match node {
+    :list(nodes) | :call(_, nodes) => {
+      at = child_with_slot(nodes, slot - first_slot)
+      next_slot = first_slot + slots_before(nodes, at)
+      next_bind = first_bind + binds_before(nodes, at)
+      same_value(nodes[at], a.child(at), b.child(at), next_slot, next_bind, slot)
+    }
+    :bind(_, inner) => same_value(inner, a.child(0), b.child(0), first_slot, first_bind + 1, slot)
+    else => {}
+  }
+}
+
+// Returns the child that has this bind, counting from the first child's first bind.
+spec fn child_with_bind(nodes: [Node], index: Int) -> Int {
+  require 0 <= index < binds_before(nodes, nodes.size)
+  claim 0 <= result < nodes.size
+  claim binds_before(nodes, result) <= index < binds_before(nodes, result) + binds_in(nodes[result])
+
+  last = nodes.size - 1
+  if index >= binds_before(nodes, last) { last } else { child_with_bind(nodes[..last], index) }
+}
+
+proof fn same_name(node: Node, a: Place, b: Place, first_slot: Int, first_bind: Int, index: Int) {
+  require a.fills(node), b.fills(node), a.expr == b.expr, is_numbered(node, first_slot, first_bind)
+  require first_bind <= index < first_bind + binds_in(node)
+  claim a.bindings.names.get(index) == b.bindings.names.get(index)
+
+  match node {
+    :list(nodes) | :call(_, nodes) => {
+      at = child_with_bind(nodes, index - first_bind)
+      next_slot = first_slot + slots_before(nodes, at)
+      next_bind = first_bind + binds_before(nodes, at)
+      same_name(nodes[at], a.child(at), b.child(at), next_slot, next_bind, index)
+    }
+    :bind(_, inner) if index > first_bind =>
+      same_name(inner, a.child(0), b.child(0), first_slot, first_bind + 1, index)
+    else => {}
+  }
+}

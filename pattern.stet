@@ -21,6 +21,7 @@ pub type Pattern {
 pub fn Pattern.new(row: [Expr]) -> Pattern {
   claim result.admits(row)
   claim every source in result.sources { source is :constant(_) }
+  claim result.describes([row])
 
   Pattern { sources: row.map(value => Source.constant(value)), first_slots: [] }
 }
@@ -114,4 +115,22 @@ pub spec fn Pattern.admits(self, row: [Expr]) -> Bool {
       :parameter(parameter) => row[slot] == row[@first_slots[parameter]]
     }
   }
+}
+
+// Whether this admits all of the rows, and says everything that they have in common.
+pub spec fn Pattern.describes(self, rows: [List<Expr>]) -> Bool {
+  rows.size > 0
+    and (every row in rows { @admits(row) })
+    and (every slot, source in @sources { (source is :constant(_)) == never_varies(slot, rows) })
+    and every i in 0..@sources.size {
+      every j in 0..@sources.size { (@sources[i] == @sources[j]) == are_always_equal(i, j, rows) }
+    }
+}
+
+pub spec fn never_varies(slot: Int, rows: [List<Expr>]) -> Bool {
+  every row in rows { row.get(slot) == rows[0].get(slot) }
+}
+
+pub spec fn are_always_equal(i: Int, j: Int, rows: [List<Expr>]) -> Bool {
+  every row in rows { row.get(i) == row.get(j) }
 }

@@ -9,4 +9,4 @@ part expr, marks, shape, fill, workload, template, notation
 part meaning, alike, standard, lemmas, sharing
 
 import json
-import ./pattern { Pattern }
+import ./pattern { Pattern, are_always_equal, never_varies }

@@ -3,9 +3,36 @@
 part of shapes
 
 // It keeps a summary for each shape, and not the expressions, so it only grows with new shapes.
-pub type Workload { pub readonly marks: List<Mark>, tallies: Map<Shape, Tally> }
+pub type Workload {
+  pub readonly marks: List<Mark>,
+  tallies: Map<Shape, Tally>,
+  // What was extracted from each expression. This is only for claims, and is never stored.
+  pub readonly added: ProofOnly<List<Extracted>> = proof_only([]),
+}
+  claim every extracted in @added { @tallies.has(extracted.shape) }
+  claim every shape, tally in @tallies {
+    tally.rows == rows_of(shape, @added) and tally.pattern.sources.size == shape.slots.size
+  }
 
-type Tally { count: Int, pattern: Pattern }
+type Tally { count: Int, pattern: Pattern, rows: ProofOnly<List<List<Expr>>> }
+  claim @count == @rows.size and @pattern.describes(@rows)
+
+fn Tally.new(row: [Expr]) -> Tally {
+  claim result.rows == [row]
+  claim result.pattern.sources.size == row.size
+
+  Tally { count: 1, pattern: Pattern(row), rows: proof_only([row]) }
+}
+
+fn Tally.add(edit self, row: [Expr]) {
+  require row.size == @pattern.sources.size
+  claim @rows == old @rows + [row]
+  claim @pattern.sources.size == row.size
+
+  @pattern = @pattern.widened(row)
+  @count += 1
+  @rows = proof_only(@rows + [row])
+}
 
 // A report on the expressions of one shape. It doesn't change when more are added.
 pub data Group {
@@ -22,11 +49,16 @@ pub data Group {
 
 pub data ConstantSlot { slot: Size, value: Expr }
 
-pub fn Workload.new(take marks: List<Mark> = []) -> Workload { Workload { marks, tallies: Map() } }
+pub fn Workload.new(take marks: List<Mark> = []) -> Workload {
+  claim result.marks == marks and result.added == []
+
+  Workload { marks, tallies: Map() }
+}
 
 // Returns the id of the group that `expr` joined.
 pub fn Workload.add(edit self, expr: Expr) -> ignorable Size {
   claim @marks == old @marks
+  claim @added == old @added + [extract(expr, @marks)]
   claim @covers(result, extract(expr, @marks))
   claim every id: Size {
     every earlier: Extracted {
@@ -35,18 +67,20 @@ pub fn Workload.add(edit self, expr: Expr) -> ignorable Size {
   }
 
   Extracted { shape, bindings } = extract(expr, @marks)
+  @added = proof_only(@added + [Extracted { shape, bindings }])
   if @tallies.position(shape) is some(id) {
-    edit tally = @tallies.value_at(id)
-    tally.pattern = tally.pattern.widened(bindings.values)
-    tally.count += 1
+    @tallies.value_at(id).add(bindings.values)
     return id
   }
 
-  @tallies[shape] = Tally { count: 1, pattern: Pattern(bindings.values) }
+  @tallies[shape] = Tally(bindings.values)
   @tallies.size - 1
 }
 
 pub fn Workload.group(self, id: Int) -> Group? {
+  claim (result is not none) == (0 <= id < @tallies.size)
+  claim if result is some(group) { @is_reported_by(group) and group.id == id }
+
   if 0 <= id < @tallies.size { @report(id) } else { none }
 }
 
@@ -58,6 +92,8 @@ pub fn Workload.groups(self) -> List<Group> {
 }
 
 fn Workload.report(self, id: Size) -> Group {
+  claim result.id == id and @is_reported_by(result)
+
   shape = @tallies.key_at(id)
   tally = @tallies.value_at(id)
   Group {

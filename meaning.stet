@@ -159,25 +159,3 @@ spec fn child_keeps(node: Node, expr: Expr, operator: Str?, at: Int, marks: [Mar
     node_keeps(node, expr, marks)
   }
 }
-
-// Whether the expression has been added, and the group with this id has its shape.
-pub spec fn Workload.covers(self, id: Size, extracted: Extracted) -> Bool {
-  id < @tallies.size and @tallies.key_at(id) == extracted.shape and @added.has(extracted)
-}
-
-// The values of each expression that has this shape, in the order that they were added.
-pub spec fn rows_of(shape: Shape, added: [Extracted]) -> [List<Expr>] {
-  added.filter(each => each.shape == shape).map(each => each.bindings.values)
-}
-
-// Whether this is a true report on one of the workload's groups.
-pub spec fn Workload.is_reported_by(self, group: Group) -> Bool {
-  group.id < @tallies.size
-    and @tallies.key_at(group.id) == group.shape
-    and group.count == rows_of(group.shape, @added).size
-    and group.template.shape == group.shape
-    and group.template.marks == @marks
-    and every extracted in @added {
-      if extracted.shape == group.shape { group.template.pattern.admits(extracted.bindings.values) }
-    }
-}

@@ -82,8 +82,33 @@ pub fn Pattern.widened(self, row: [Expr]) -> Pattern {
 
 // Returns each set of two or more slots that have the same source.
 pub fn Pattern.equal_slots(self) -> List<List<Size>> {
+  claim every slots in result {
+    slots.size > 1
+      and slots[0] < @sources.size
+      and @are_users(slots, @sources[slots[0]], @sources.size)
+  }
+
+  claim every i, source in @sources {
+    every j, other in @sources {
+      if i != j and source == other {
+        any slots in result { slots.has(i) }
+      }
+    }
+  }
+
+  claim every at in 1..result.size { result[at - 1][0] < result[at][0] }
+
   var sharing = Map<Source, List<Size>>()
-  for slot, source in @sources { sharing.get_or_insert(source, []).push(slot) }
+  for slot, source in @sources {
+    invariant every done in 0..slot { sharing.has(@sources[done]) }
+    invariant every shared, slots in sharing { slots.size > 0 and @are_users(slots, shared, slot) }
+    invariant every i in 0..sharing.size {
+      every j in i + 1..sharing.size { sharing.value_at(i)[0] < sharing.value_at(j)[0] }
+    }
+
+    sharing.get_or_insert(source, []).push(slot)
+  }
+
   sharing.values().filter(slots => slots.size > 1)
 }
 
@@ -133,4 +158,14 @@ pub spec fn never_varies(slot: Int, rows: [List<Expr>]) -> Bool {
 
 pub spec fn are_always_equal(i: Int, j: Int, rows: [List<Expr>]) -> Bool {
   every row in rows { row.get(i) == row.get(j) }
+}
+
+pub spec fn are_slots_in_order(slots: [Size], width: Int) -> Bool {
+  (every slot in slots { slot < width }) and every at in 1..slots.size { slots[at - 1] < slots[at] }
+}
+
+// Whether these are all of the slots before `end` that have this source, in order.
+spec fn Pattern.are_users(self, slots: [Size], source: Source, end: Int) -> Bool {
+  are_slots_in_order(slots, end)
+    and every slot in 0..end { slots.has(slot) == (@sources.get(slot) == source) }
 }

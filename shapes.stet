@@ -6,7 +6,7 @@ pub module
 part expr, marks, shape, fill, workload, template, notation
 
 // These are only for the proofs.
-part meaning, alike, standard, lemmas, sharing
+part meaning, alike, truth, standard, lemmas, sharing
 
 import json
-import ./pattern { Pattern, are_always_equal, never_varies }
+import ./pattern { Pattern, are_always_equal, are_slots_in_order, never_varies }

@@ -107,6 +107,18 @@ fn Workload.report(self, id: Size) -> Group {
 }
 
 fn constant_slots(learned: Pattern) -> List<ConstantSlot> {
+  claim every constant in result {
+    learned.sources.get(constant.slot) is some(:constant(value)) and value == constant.value
+  }
+
+  claim every slot, source in learned.sources {
+    if source is :constant(_) {
+      any constant in result { constant.slot == slot }
+    }
+  }
+
+  claim every at in 1..result.size { result[at - 1].slot < result[at].slot }
+
   var constants = List<ConstantSlot>()
   for slot, source in learned.sources {
     if source is :constant(value) { constants.push(ConstantSlot { slot, value }) }

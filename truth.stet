@@ -1,0 +1,64 @@
+// What a true and complete report says. This is only for claims.
+
+part of shapes
+
+// Whether a group's count and slots are right, given what was extracted from every expression.
+pub spec fn Group.is_true_of(self, added: [Extracted]) -> Bool {
+  rows = rows_of(@shape, added)
+  @count == rows.size
+    and rows.size > 0
+    and are_the_constants(@constant_slots, @shape.slots.size, rows)
+    and are_the_equal_sets(@equal_slots, @shape.slots.size, rows)
+}
+
+// The values of each expression that has this shape, in the order that they were added.
+pub spec fn rows_of(shape: Shape, added: [Extracted]) -> [List<Expr>] {
+  added.filter(each => each.shape == shape).map(each => each.bindings.values)
+}
+
+// Each listed slot has its value in every row, each slot that never varies is listed, and they're
+// in order.
+spec fn are_the_constants(constants: [ConstantSlot], width: Int, rows: [List<Expr>]) -> Bool {
+  (every constant in constants {
+    constant.slot < width and every row in rows { row.get(constant.slot) == constant.value }
+  })
+    and (every slot in 0..width {
+      if never_varies(slot, rows) {
+        any constant in constants { constant.slot == slot }
+      }
+    })
+    and every at in 1..constants.size { constants[at - 1].slot < constants[at].slot }
+}
+
+// Each set has all the slots that always equal its first, and no others. Any two slots that are
+// always equal are in a set, and the sets are in order, so that none is repeated.
+spec fn are_the_equal_sets(sets: [List<Size>], width: Int, rows: [List<Expr>]) -> Bool {
+  (every slots in sets {
+    slots.size > 1
+      and are_slots_in_order(slots, width)
+      and every slot in 0..width { slots.has(slot) == are_always_equal(slots[0], slot, rows) }
+  })
+    and (every i in 0..width {
+      every j in 0..width {
+        if i != j and are_always_equal(i, j, rows) {
+          any slots in sets { slots.has(i) }
+        }
+      }
+    })
+    and every at in 1..sets.size { sets[at - 1][0] < sets[at][0] }
+}
+
+// Whether this is a true report on the workload's group of that id.
+pub spec fn Workload.is_reported_by(self, group: Group) -> Bool {
+  group.id < @tallies.size
+    and @tallies.key_at(group.id) == group.shape
+    and group.is_true_of(@added)
+    and group.template.shape == group.shape
+    and group.template.marks == @marks
+    and group.template.pattern.describes(rows_of(group.shape, @added))
+}
+
+// Whether the expression has been added, and the group with this id has its shape.
+pub spec fn Workload.covers(self, id: Size, extracted: Extracted) -> Bool {
+  id < @tallies.size and @tallies.key_at(id) == extracted.shape and @added.has(extracted)
+}

@@ -1,8 +1,8 @@
 // The package's promises, stated for its real functions. This file is only here for its proofs.
 
 import ./shapes {
-  Bindings, Expr, Extracted, extracts_one_way, Mark, Workload, alike_means_one_shape, are_alike,
-  extract, kept_alike, one_shape_means_alike, structural_at,
+  Bindings, Expr, Extracted, Group, extracts_one_way, Mark, Workload, alike_means_one_shape,
+  are_alike, extract, kept_alike, one_shape_means_alike, structural_at,
 }
 
 // Filling a shape with its extracted values and names restores the expression exactly.
@@ -66,4 +66,27 @@ pub fn add_then_refill(edit workload: Workload, expr: Expr, later: [Expr]) -> Ex
   group = try workload.group(id)
   if not group.template.fits(expr) { return none }
   group.template.fill(try group.template.extract(expr))
+}
+
+// The report on any workload is true, and each expression is in just one of its groups.
+pub fn report_on(exprs: [Expr], marks: [Mark]) -> List<Group> {
+  spec added = exprs.map(expr => extract(expr, marks))
+
+  claim every group in result { group.is_true_of(added) }
+  claim every extracted in added {
+    any group in result { group.shape == extracted.shape }
+  }
+
+  claim every i, one in result {
+    every j, other in result { i == j or one.shape != other.shape }
+  }
+
+  var workload = Workload(marks)
+  for at, expr in exprs {
+    invariant workload.marks == marks and workload.added == added[..at]
+
+    workload.add(expr)
+  }
+
+  workload.groups()
 }

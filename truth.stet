@@ -48,6 +48,17 @@ spec fn are_the_equal_sets(sets: [List<Size>], width: Int, rows: [List<Expr>]) -
     and every at in 1..sets.size { sets[at - 1][0] < sets[at][0] }
 }
 
+// The largest group comes first, and ties go by id. No group can be listed twice.
+pub spec fn are_in_order(groups: [Group]) -> Bool {
+  every i, first in groups {
+    every j, second in groups {
+      if i < j {
+        first.count > second.count or (first.count == second.count and first.id < second.id)
+      }
+    }
+  }
+}
+
 // Whether this is a true report on the workload's group of that id.
 pub spec fn Workload.is_reported_by(self, group: Group) -> Bool {
   group.id < @tallies.size

@@ -60,6 +60,7 @@ pub fn Workload.add(edit self, expr: Expr) -> ignorable Size {
   claim @marks == old @marks
   claim @added == old @added + [extract(expr, @marks)]
   claim @covers(result, extract(expr, @marks))
+  claim @tallies.size == max(old @tallies.size, result + 1) and result <= old @tallies.size
   claim every id: Size {
     every earlier: Extracted {
       if (old self).covers(id, earlier) { @covers(id, earlier) }
@@ -86,6 +87,13 @@ pub fn Workload.group(self, id: Int) -> Group? {
 
 // The largest group comes first. Groups of the same size are in order of their ids.
 pub fn Workload.groups(self) -> List<Group> {
+  claim every group in result { @is_reported_by(group) }
+  claim every id in 0..@tallies.size {
+    any group in result { group.id == id }
+  }
+
+  claim are_in_order(result)
+
   var groups = List.filled_by(@tallies.size, id => @report(id))
   groups.sort_by(group => -group.count)
   groups

@@ -159,3 +159,24 @@ spec fn child_keeps(node: Node, expr: Expr, operator: Str?, at: Int, marks: [Mar
     node_keeps(node, expr, marks)
   }
 }
+
+// Whether each constant has its slot's type, and slots that share a parameter have the same type.
+spec fn keeps_types(pattern: Pattern, slots: [SlotType]) -> Bool {
+  pattern.sources.size == slots.size and every slot, source in pattern.sources {
+    match source {
+      :constant(value) => has_type(value, slots[slot])
+      :parameter(parameter) => slots[slot] == slots[pattern.first_slots[parameter]]
+    }
+  }
+}
+
+// Whether an expression has the template's shape, and its values follow the pattern.
+pub spec fn Template.admits(self, extracted: Extracted) -> Bool {
+  extracted.shape == @shape and @pattern.admits(extracted.bindings.values)
+}
+
+// Whether `expr` is this template with these bindings in it.
+pub spec fn Template.spells(self, expr: Expr, bindings: Bindings) -> Bool {
+  have_types(bindings.values, @parameters())
+    and @shape.spells(expr, @pattern.row_for(bindings.values), bindings.names)
+}

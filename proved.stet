@@ -1,8 +1,9 @@
 // The package's promises, stated for its real functions. This file is only here for its proofs.
 
 import ./shapes {
-  Bindings, Expr, Extracted, Group, extracts_one_way, Mark, Workload, alike_means_one_shape,
-  are_alike, extract, kept_alike, one_shape_means_alike, structural_at,
+  Bindings, Expr, Extracted, Group, Template, extracts_one_way, Mark, Workload,
+  alike_means_one_shape, are_alike, extract, kept_alike, one_shape_means_alike, structural_at,
+  template_follows_report,
 }
 
 // Filling a shape with its extracted values and names restores the expression exactly.
@@ -89,4 +90,30 @@ pub fn report_on(exprs: [Expr], marks: [Mark]) -> List<Group> {
   }
 
   workload.groups()
+}
+
+// A template fits an expression exactly when it has the group's shape and keeps to its report.
+pub fn fits_its_report(workload: Workload, id: Size, expr: Expr) -> Bool {
+  claim if workload.group(id) is some(group) {
+    result == group.is_matched_by(extract(expr, workload.marks))
+  }
+
+  group = workload.group(id) else return false
+  proof template_follows_report(workload, group, extract(expr, workload.marks))
+  group.template.fits(expr)
+}
+
+// A template that's filled gives an expression that fits it, with just the bindings it was given.
+pub fn fill_template_then_extract(template: Template, bindings: Bindings) -> Bool {
+  claim if succeeds { result }
+
+  filled = template.fill(bindings)
+  template.extract(filled) == bindings and template.fits(filled)
+}
+
+// A template restores every expression that fits it, and not just those that it has seen.
+pub fn extract_then_fill_template(template: Template, expr: Expr) -> Expr? {
+  claim if template.fits(expr) { succeeds and result == expr }
+
+  template.fill(try template.extract(expr))
 }

@@ -245,3 +245,25 @@ proof fn same_name(node: Node, a: Place, b: Place, first_slot: Int, first_bind: 
     else => {}
   }
 }
+
+// Whether the template admits an expression, and finds these bindings in it.
+spec fn Template.reads(self, extracted: Extracted, bindings: Bindings) -> Bool {
+  @admits(extracted)
+    and extracted.bindings.names == bindings.names
+    and @pattern.first_slots.map(slot => extracted.bindings.values[slot]) == bindings.values
+}
+
+// What's extracted from a filled template is the template's shape and the values that it was given.
+proof fn template_extracts_one_way(
+  template: Template,
+  expr: Expr,
+  bindings: Bindings,
+  extracted: Extracted,
+) {
+  require template.spells(expr, bindings), extracted.is_from(expr, template.marks)
+  claim template.reads(extracted, bindings)
+
+  values = template.pattern.row_for(bindings.values)
+  given = Extracted { shape: template.shape, bindings: Bindings { ..bindings, values } }
+  extracts_one_way(expr, given, extracted, template.marks)
+}

@@ -5,6 +5,7 @@ part of shapes
 // Slots that never varied hold their values, and slots that were always equal share a parameter.
 // Parameters are numbered afresh, from left to right.
 pub type Template { shape: Shape, marks: List<Mark>, pattern: Pattern }
+  claim @shape.is_standard(@marks) and keeps_types(@pattern, @shape.slots)
 
 Template is Equal
 
@@ -12,11 +13,27 @@ pub fn Template.parameters(self) -> List<SlotType> {
   @pattern.first_slots.map(slot => @shape.slots[slot])
 }
 
-pub fn Template.fits(self, expr: Expr) -> Bool { @extract(expr) is not none }
+pub fn Template.fits(self, expr: Expr) -> Bool {
+  claim result == @admits(extract(expr, @marks))
+
+  @extract(expr) is not none
+}
 
 // Returns a value for each parameter and a name for each bind, or none if `expr` doesn't fit.
 pub fn Template.extract(self, expr: Expr) -> Bindings? {
+  claim (result is not none) == @admits(extract(expr, @marks))
+  claim if result is some(bindings) { @spells(expr, bindings) }
+  claim every bindings: Bindings {
+    if @spells(expr, bindings) { result == bindings }
+  }
+
   extracted = extract(expr, @marks)
+  prove every bindings: Bindings {
+    if @spells(expr, bindings) { @reads(extracted, bindings) }
+  } by {
+    template_extracts_one_way(self, expr, bindings, extracted)
+  }
+
   if extracted.shape != @shape { return none }
   values = try @pattern.arguments_in(extracted.bindings.values)
   Bindings { values, names: extracted.bindings.names }
@@ -24,6 +41,11 @@ pub fn Template.extract(self, expr: Expr) -> Bindings? {
 
 // Returns the expression that fits this template and has these bindings.
 pub fn Template.fill(self, bindings: Bindings) -> Expr fails FillError {
+  claim if succeeds { @spells(result, bindings) }
+  claim every expr: Expr {
+    if @spells(expr, bindings) { succeeds and result == expr }
+  }
+
   // These are checked first so that a failure gives a parameter's position, and not a slot's.
   check_values(bindings.values, @parameters())
   @shape.fill(Bindings { values: @pattern.row_for(bindings.values), names: bindings.names })

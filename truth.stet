@@ -48,6 +48,18 @@ spec fn are_the_equal_sets(sets: [List<Size>], width: Int, rows: [List<Expr>]) -
     and every at in 1..sets.size { sets[at - 1][0] < sets[at][0] }
 }
 
+// Whether an expression has the group's shape, its constants, and equal values in its equal slots.
+pub spec fn Group.is_matched_by(self, extracted: Extracted) -> Bool {
+  values = extracted.bindings.values
+  extracted.shape == @shape
+    and (every constant in @constant_slots { values.get(constant.slot) == constant.value })
+    and every slots in @equal_slots {
+      every i in slots {
+        every j in slots { values.get(i) == values.get(j) }
+      }
+    }
+}
+
 // The largest group comes first, and ties go by id. No group can be listed twice.
 pub spec fn are_in_order(groups: [Group]) -> Bool {
   every i, first in groups {

@@ -11,6 +11,9 @@ pub type Workload {
 }
   claim every extracted in @added { @tallies.has(extracted.shape) }
   claim every shape, tally in @tallies {
+    shape.is_standard(@marks) and keeps_types(tally.pattern, shape.slots)
+  }
+  claim every shape, tally in @tallies {
     tally.rows == rows_of(shape, @added) and tally.pattern.sources.size == shape.slots.size
   }
 

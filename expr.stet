@@ -50,6 +50,7 @@ pub fn bind(local: Str, take body: Expr) -> Expr { :bind(local, body) }
 // Lists the names that `expr` uses but doesn't bind, each once, in the order that they appear.
 fn free_names(expr: Expr) -> List<Text> {
   claim every spelling: Text { result.has(spelling) == is_free(spelling, expr) }
+  claim result == with_free_names([], expr, [])
 
   var bound = List<Text>(), found = Set<Text>()
   add_free_names(expr, edit bound, edit found)
@@ -58,10 +59,7 @@ fn free_names(expr: Expr) -> List<Text> {
 
 fn add_free_names(expr: Expr, edit bound: List<Text>, edit found: Set<Text>) {
   claim bound == old bound
-  claim every spelling: Text {
-    found.has(spelling)
-      == ((old found).has(spelling) or (is_free(spelling, expr) and not bound.has(spelling)))
-  }
+  claim found.keys() == with_free_names((old found).keys(), expr, bound)
 
   match expr {
     :literal(_) => {}
@@ -69,12 +67,7 @@ fn add_free_names(expr: Expr, edit bound: List<Text>, edit found: Set<Text>) {
     :list(children) | :call(_, children) => {
       for at, child in children {
         invariant bound == old bound
-        invariant every spelling: Text {
-          found.has(spelling)
-            == ((old found).has(spelling)
-              or (not bound.has(spelling)
-                and any done in 0..at { is_free(spelling, children[done]) }))
-        }
+        invariant found.keys() == with_first_free_names((old found).keys(), children, at, bound)
 
         add_free_names(child, edit bound, edit found)
       }

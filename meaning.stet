@@ -37,11 +37,45 @@ pub spec fn is_free(spelling: Str, expr: Expr) -> Bool {
   }
 }
 
+// Returns `found`, and then each other name that's free in `expr` and isn't in `bound`, in the
+// order that they first appear.
+spec fn with_free_names(found: [Text], expr: Expr, bound: [Text]) -> [Text] {
+  claim every spelling: Text {
+    result.has(spelling)
+      == (found.has(spelling) or (is_free(spelling, expr) and not bound.has(spelling)))
+  }
+
+  match expr {
+    :literal(_) => found
+    :name(spelling) => if found.has(spelling) or bound.has(spelling) {
+      found
+    } else {
+      found + [spelling]
+    }
+    :list(children) | :call(_, children) =>
+      with_first_free_names(found, children, children.size, bound)
+    :bind(local, body) => with_free_names(found, body, bound + [local])
+  }
+}
+
+// The same, for the first `count` of some expressions.
+spec fn with_first_free_names(found: [Text], exprs: [Expr], count: Int, bound: [Text]) -> [Text] {
+  require 0 <= count <= exprs.size
+  claim every spelling: Text {
+    result.has(spelling)
+      == (found.has(spelling)
+        or (not bound.has(spelling) and any at in 0..count { is_free(spelling, exprs[at]) }))
+  }
+
+  if count == 0 { return found }
+  with_free_names(with_first_free_names(found, exprs, count - 1, bound), exprs[count - 1], bound)
+}
+
 // Whether there's a reference for each of the expression's free names, and for nothing else.
 spec fn lists_free_names(used: [Reference], expr: Expr) -> Bool {
-  free_names(expr) returns _
-    and used.size == free_names(expr).size
-    and every at, reference in used { reference.spelling == free_names(expr)[at] }
+  spellings = with_free_names([], expr, [])
+  used.size == spellings.size
+    and every at, reference in used { reference.spelling == spellings[at] }
 }
 
 // Whether `expr` is this shape with these values and names in it.

@@ -37,6 +37,8 @@ pub fn Shape.fill(self, bindings: Bindings) -> Expr fails FillError {
     if @spells(expr, bindings.values, bindings.names) { succeeds and result == expr }
   }
 
+  claim if fails FillError(error) { error.is_true_of(bindings, @slots, @name_count) }
+
   check_values(bindings.values, @slots)
   if bindings.names.size != @name_count {
     fail :wrong_name_count(Counts { expected: @name_count, given: bindings.names.size })
@@ -48,6 +50,7 @@ pub fn Shape.fill(self, bindings: Bindings) -> Expr fails FillError {
 
 fn check_values(values: [Expr], types: [SlotType]) fails FillError {
   claim succeeds == have_types(values, types)
+  claim if fails FillError(error) { error.faults_values(values, types) }
 
   if values.size != types.size {
     fail :wrong_value_count(Counts { expected: types.size, given: values.size })
@@ -68,6 +71,8 @@ fn build(node: Node, bindings: Bindings, edit scope: List<Text>) -> Expr fails F
       succeeds and result == expr
     }
   }
+
+  claim if fails FillError(error) { error.faults_name(old scope + bindings.names) }
 
   match node {
     :slot(slot) => bindings.values[slot]
@@ -98,6 +103,7 @@ fn build(node: Node, bindings: Bindings, edit scope: List<Text>) -> Expr fails F
 // `level` is the bind that the name has to refer to, or none if it mustn't be local.
 fn check_name(spelling: Str, level: Level?, scope: [Text]) fails FillError {
   claim succeeds == refers_to(spelling, level, scope)
+  claim if fails FillError(error) { error.faults_name(scope) }
 
   if level is some(at) and scope[at] != spelling { fail :structural_name(spelling) }
   if resolve(spelling, scope) != level { fail :captured(spelling) }
@@ -118,6 +124,8 @@ fn build_each(nodes: [Node], bindings: Bindings, edit scope: List<Text>) -> List
       succeeds and result == wanted
     }
   }
+
+  claim if fails FillError(error) { error.faults_name(old scope + bindings.names) }
 
   var exprs = List<Expr>()
   for done, next in nodes {

@@ -214,3 +214,38 @@ pub spec fn Template.spells(self, expr: Expr, bindings: Bindings) -> Bool {
   have_types(bindings.values, @parameters())
     and @shape.spells(expr, @pattern.row_for(bindings.values), bindings.names)
 }
+
+// Whether a refusal is true of these bindings, where these types and this many names were wanted.
+pub spec fn FillError.is_true_of(
+  self,
+  bindings: Bindings,
+  types: [SlotType],
+  name_count: Size,
+) -> Bool {
+  if not have_types(bindings.values, types) { return @faults_values(bindings.values, types) }
+  if bindings.names.size == name_count { return @faults_name(bindings.names) }
+
+  self is :wrong_name_count(counts)
+    and counts.expected == name_count
+    and counts.given == bindings.names.size
+}
+
+// Whether it gives the right counts, or else the first value of the wrong type.
+spec fn FillError.faults_values(self, values: [Expr], types: [SlotType]) -> Bool {
+  if values.size != types.size {
+    return self is :wrong_value_count(counts)
+      and counts.expected == types.size
+      and counts.given == values.size
+  }
+
+  self is :wrong_type(at, wanted)
+    and at < types.size
+    and wanted == types[at]
+    and not has_type(values[at], wanted)
+    and have_types(values[..at], types[..at])
+}
+
+// Whether it's about a name, and any that it calls captured is one of these.
+spec fn FillError.faults_name(self, locals: [Text]) -> Bool {
+  self is :structural_name(_) or (self is :captured(local) and locals.has(local))
+}

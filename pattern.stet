@@ -126,6 +126,8 @@ pub fn Pattern.arguments_in(self, row: [Expr]) -> List<Expr>? {
 
 pub fn Pattern.row_for(self, arguments: [Expr]) -> List<Expr> {
   require arguments.size == @first_slots.size
+  claim @admits(result)
+  claim every parameter, slot in @first_slots { result[slot] == arguments[parameter] }
 
   @sources.map(source => match source {
     :constant(value) => value

@@ -10,6 +10,11 @@ pub type Template { shape: Shape, marks: List<Mark>, pattern: Pattern }
 Template is Equal
 
 pub fn Template.parameters(self) -> List<SlotType> {
+  claim result.size == @pattern.first_slots.size
+  claim every slot, source in @pattern.sources {
+    if source is :parameter(parameter) { result[parameter] == @shape.slots[slot] }
+  }
+
   @pattern.first_slots.map(slot => @shape.slots[slot])
 }
 
@@ -45,6 +50,8 @@ pub fn Template.fill(self, bindings: Bindings) -> Expr fails FillError {
   claim every expr: Expr {
     if @spells(expr, bindings) { succeeds and result == expr }
   }
+
+  claim if fails FillError(error) { error.is_true_of(bindings, @parameters(), @shape.name_count) }
 
   // These are checked first so that a failure gives a parameter's position, and not a slot's.
   check_values(bindings.values, @parameters())

@@ -62,6 +62,7 @@ fn check_values(values: [Expr], types: [SlotType]) fails FillError {
 }
 
 fn build(node: Node, bindings: Bindings, edit scope: List<Text>) -> Expr fails FillError {
+  proved require stays_in_range(node, scope.size, bindings.values.size, bindings.names.size)
   claim if succeeds {
     scope == old scope and node_spells(node, result, scope, bindings.values, bindings.names)
   }
@@ -102,6 +103,7 @@ fn build(node: Node, bindings: Bindings, edit scope: List<Text>) -> Expr fails F
 
 // `level` is the bind that the name has to refer to, or none if it mustn't be local.
 fn check_name(spelling: Str, level: Level?, scope: [Text]) fails FillError {
+  proved require if level is some(at) { at < scope.size }
   claim succeeds == refers_to(spelling, level, scope)
   claim if fails FillError(error) { error.faults_name(scope) }
 
@@ -111,6 +113,10 @@ fn check_name(spelling: Str, level: Level?, scope: [Text]) fails FillError {
 
 fn build_each(nodes: [Node], bindings: Bindings, edit scope: List<Text>) -> List<Expr>
     fails FillError {
+  proved require every node in nodes {
+    stays_in_range(node, scope.size, bindings.values.size, bindings.names.size)
+  }
+
   claim if succeeds {
     scope == old scope and result.size == nodes.size and every at, node in nodes {
       node_spells(node, result[at], scope, bindings.values, bindings.names)

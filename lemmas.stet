@@ -21,6 +21,23 @@ proof fn still_spells(node: Node, expr: Expr, scope: [Text], before: Bindings, a
   }
 }
 
+proof fn spelled_in_range(node: Node, expr: Expr, scope: [Text], bindings: Bindings) {
+  require node_spells(node, expr, scope, bindings.values, bindings.names)
+  claim stays_in_range(node, scope.size, bindings.values.size, bindings.names.size)
+
+  if node is :list(nodes) | :call(_, nodes) and expr is :list(exprs) | :call(_, exprs) {
+    prove every at, child in nodes {
+      stays_in_range(child, scope.size, bindings.values.size, bindings.names.size)
+    } by {
+      spelled_in_range(child, exprs[at], scope, bindings)
+    }
+  }
+
+  if node is :bind(_, inner) and expr is :bind(local, body) {
+    spelled_in_range(inner, body, scope + [local], bindings)
+  }
+}
+
 pub proof fn kept_alike(shape: Shape, a: Expr, b: Expr, path: [Size], marks: [Mark]) {
   require shape.keeps(a, marks), shape.keeps(b, marks)
   claim structural_at(a, path, marks) == structural_at(b, path, marks)

@@ -249,3 +249,20 @@ spec fn FillError.faults_values(self, values: [Expr], types: [SlotType]) -> Bool
 spec fn FillError.faults_name(self, locals: [Text]) -> Bool {
   self is :structural_name(_) or (self is :captured(local) and locals.has(local))
 }
+
+// Whether a node that's inside `depth` binds only uses slots, names and binds that exist.
+spec fn stays_in_range(node: Node, depth: Int, slot_count: Int, name_count: Int) -> Bool {
+  match node {
+    :slot(slot) => slot < slot_count
+    :structural(_, used) => every reference in used {
+      if reference.level is some(level) { level < depth }
+    }
+    :name(_) => true
+    :local(level) => level < depth
+    :list(nodes) | :call(_, nodes) => every child in nodes {
+      stays_in_range(child, depth, slot_count, name_count)
+    }
+    :bind(index, inner) =>
+      index < name_count and stays_in_range(inner, depth + 1, slot_count, name_count)
+  }
+}

@@ -57,6 +57,8 @@ Template is Shown {
 }
 
 fn Shape.text_with(self, take slots: List<Text>) -> Text {
+  proved require slots.size == @slots.size
+
   var printer = Printer { slots }
   printer.write(@root)
   printer.out
@@ -66,7 +68,14 @@ fn Shape.text_with(self, take slots: List<Text>) -> Text {
 // node that's being printed.
 type Printer { slots: List<Text>, scope: List<Size> = [], out: Text = "" }
 
+spec fn Printer.can_write(self, node: Node) -> Bool {
+  any name_count: Size { stays_in_range(node, @scope.size, @slots.size, name_count) }
+}
+
 fn Printer.write(edit self, node: Node) {
+  proved require @can_write(node)
+  claim @scope == old @scope and @slots == old @slots
+
   match node {
     :slot(slot) => @out.add(@slots[slot])
     :structural(expr, used) => {
@@ -100,6 +109,9 @@ fn Printer.write(edit self, node: Node) {
 }
 
 fn Printer.write_each(edit self, nodes: [Node]) {
+  proved require every node in nodes { @can_write(node) }
+  claim @scope == old @scope and @slots == old @slots
+
   for at, node in nodes {
     if at > 0 { @out.add(", ") }
     @write(node)

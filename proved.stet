@@ -69,27 +69,32 @@ pub fn add_then_refill(edit workload: Workload, expr: Expr, later: [Expr]) -> Ex
   group.template.fill(try group.template.extract(expr))
 }
 
+// What `extract` makes of each expression of a workload, and the workload's report.
+pub data Reported { added: List<Extracted>, groups: List<Group> }
+
 // The report on any workload is true, and each expression is in just one of its groups.
-pub fn report_on(exprs: [Expr], marks: [Mark]) -> List<Group> {
-  spec added = exprs.map(expr => extract(expr, marks))
+pub fn report_on(exprs: [Expr], marks: [Mark]) -> Reported {
+  claim result.added.size == exprs.size
+  claim every at, expr in exprs { result.added[at] == extract(expr, marks) }
 
-  claim every group in result { group.is_true_of(added) }
-  claim every extracted in added {
-    any group in result { group.shape == extracted.shape }
+  claim every group in result.groups { group.is_true_of(result.added) }
+  claim every extracted in result.added {
+    any group in result.groups { group.shape == extracted.shape }
   }
 
-  claim every i, one in result {
-    every j, other in result { i == j or one.shape != other.shape }
+  claim every i, one in result.groups {
+    every j, other in result.groups { i == j or one.shape != other.shape }
   }
 
-  var workload = Workload(marks)
-  for at, expr in exprs {
-    invariant workload.marks == marks and workload.added == added[..at]
+  var workload = Workload(marks), added = List<Extracted>()
+  for expr in exprs {
+    invariant workload.marks == marks and workload.added == added
 
     workload.add(expr)
+    added.push(extract(expr, marks))
   }
 
-  workload.groups()
+  Reported { added, groups: workload.groups() }
 }
 
 // A template fits an expression exactly when it has the group's shape and keeps to its report.

@@ -5,6 +5,7 @@ part of shapes
 // What's left of an expression without its literals and local names. Shapes can be compared, and be
 // a Map's keys.
 pub type Shape { root: Node, pub readonly slots: List<SlotType>, pub readonly name_count: Size }
+  claim stays_in_range(@root, 0, @slots.size, @name_count)
 
 Shape is Equal
 
@@ -40,6 +41,7 @@ pub fn extract(expr: Expr, marks: [Mark] = []) -> Extracted {
 
   var bindings = Bindings {}, scope = List<Text>()
   root = lift(expr, marks, edit scope, edit bindings)
+  proof spelled_in_range(root, expr, [], bindings)
   slots = bindings.values.map(value => slot_type(value) else panic("only constants are lifted"))
   Extracted { shape: Shape { root, slots, name_count: bindings.names.size }, bindings }
 }

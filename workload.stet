@@ -95,6 +95,10 @@ pub fn Workload.groups(self) -> List<Group> {
     any group in result { group.id == id }
   }
 
+  claim every extracted in @added {
+    any group in result { group.shape == extracted.shape }
+  }
+
   claim are_in_order(result)
 
   var groups = List.filled_by(@tallies.size, id => @report(id))
@@ -103,6 +107,7 @@ pub fn Workload.groups(self) -> List<Group> {
 }
 
 fn Workload.report(self, id: Size) -> Group {
+  proved require id < @tallies.size
   claim result.id == id and @is_reported_by(result)
 
   shape = @tallies.key_at(id)

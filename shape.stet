@@ -38,6 +38,7 @@ pub fn extract(expr: Expr, marks: [Mark] = []) -> Extracted {
   claim result.shape.spells(expr, result.bindings.values, result.bindings.names)
   claim result.shape.keeps(expr, marks)
   claim result.shape.is_standard(marks)
+  claim never panics except ["deep recursion"]
 
   var bindings = Bindings {}, scope = List<Text>()
   root = lift(expr, marks, edit scope, edit bindings)
@@ -78,6 +79,10 @@ fn resolve(spelling: Str, scope: [Text]) -> Level? {
 
 fn lift(expr: Expr, marks: [Mark], edit scope: List<Text>, edit lifted: Bindings) -> Node {
   claim scope == old scope
+  claim if every value in old lifted.values { is_constant(value) } {
+    every value in lifted.values { is_constant(value) }
+  }
+
   claim (old lifted.values).is_prefix_of(lifted.values)
     and (old lifted.names).is_prefix_of(lifted.names)
   claim node_spells(result, expr, scope, lifted.values, lifted.names)
@@ -119,6 +124,10 @@ fn lift_each(
   edit lifted: Bindings,
 ) -> List<Node> {
   claim scope == old scope
+  claim if every value in old lifted.values { is_constant(value) } {
+    every value in lifted.values { is_constant(value) }
+  }
+
   claim (old lifted.values).is_prefix_of(lifted.values)
     and (old lifted.names).is_prefix_of(lifted.names)
   claim result.size == exprs.size
@@ -147,6 +156,17 @@ fn lift_each(
     invariant nodes.size == at and scope == old scope
     invariant every done, node in nodes {
       node_spells(node, exprs[done], scope, lifted.values, lifted.names)
+    }
+
+    // The prover can find these, but only after a long search.
+    invariant lifted.values.size == old lifted.values.size + slots_before(nodes, at)
+    invariant lifted.names.size == old lifted.names.size + binds_before(nodes, at)
+    invariant every done, node in nodes {
+      is_numbered(
+        node,
+        old lifted.values.size + slots_before(nodes, done),
+        old lifted.names.size + binds_before(nodes, done),
+      )
     }
 
     if operator is some(called) and is_structural(called, at, marks) {

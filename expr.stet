@@ -66,7 +66,6 @@ fn add_free_names(expr: Expr, edit bound: List<Text>, edit found: Set<Text>) {
     :name(spelling) => if not bound.has(spelling) { found.add(spelling) }
     :list(children) | :call(_, children) => {
       for at, child in children {
-        invariant bound == old bound
         invariant found.keys() == with_first_free_names((old found).keys(), children, at, bound)
 
         add_free_names(child, edit bound, edit found)

@@ -107,11 +107,6 @@ proof fn constants_follow(
     == every slot, source in pattern.sources {
       if source is :constant(value) { row[slot] == value }
     }
-
-  prove pattern.admits(rows[0])
-  prove every constant in constants {
-    pattern.sources[constant.slot] is :constant(value) and value == constant.value
-  }
 }
 
 proof fn equal_sets_follow(pattern: Pattern, rows: [List<Expr>], sets: [List<Size>], row: [Expr]) {

@@ -57,6 +57,8 @@ proof fn one_node_means_alike(node: Node, a: Place, b: Place, marks: [Mark]) {
   claim a.is_like(b, marks)
 
   only_slots_are_constant(node, a, marks)
+
+  // The same holds for b, so either both are constants or neither is.
   only_slots_are_constant(node, b, marks)
   match node {
     :list(nodes) | :call(_, nodes) => {
@@ -109,8 +111,6 @@ proof fn alike_means_one_node(
     prove every at, child in ms {
       if ms[..at] == ns[..at] { child == ns[at] }
     } by {
-      prove slots_before(ms, at) == slots_before(ns, at)
-      prove binds_before(ms, at) == binds_before(ns, at)
       if m is :call(operator, _) and is_marked(operator, at, marks) {
         kept_whole_alike(child, a.child(at), ns[at], b.child(at))
       } else {

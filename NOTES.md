@@ -9,7 +9,7 @@
 1. Filling a shape with the values and names that were extracted gives my expression back exactly.
 2. Expressions that differ at a position that I marked as structural never share a shape.
 3. A tightened template still fits every expression in its group.
-4. Expressions share a shape exactly when they differ only in the values of their literals, the contents of their literal lists and the spelling of their local names.
+4. Expressions share a shape exactly when they differ only in the values of their literals, the contents of their literal lists and the spelling of their local names, all outside the structural positions.
 5. The report is true and complete: each expression is counted once, and a slot is called constant, or equal to another, exactly when it was so in every expression of the group.
 6. Filling never gives me an expression of some other shape. A value of the wrong type is refused, and so is a name that would change what another name refers to.
 
@@ -17,7 +17,9 @@
 - A list of literal lists, such as the rows of an insert, is a literal list too. A list with anything else in it keeps its length, and its literals get slots of their own.
 - `null` is a type of its own, so `x = null` and `x = 1` have different shapes.
 - Values are equal only if they're written alike. Floats are compared by their bits, lists in order, and custom literals by their spelling. Names and operators are case-sensitive.
+- `float` makes the same value of every NaN. To keep a NaN's sign and payload, build its `Float` from the bits.
 - A name refers to the innermost `bind` of its spelling. Any other name stays in the shape.
+- Filling reports the first fault that it finds. It checks the number of values, their types from the left, the number of names, and then the names.
 - Filling refuses a new name for a `bind` that a structural position refers to.
 - A structural position that holds a local name fixes that name, and not the value that's bound to it.
 - A mark for an operator or a position that doesn't occur has no effect.

@@ -48,17 +48,36 @@ In print, `$0:int` is a slot, `#0` is a local name and `{…}` is a structural p
 A template only knows what it has seen: in a group of one, every slot is constant. So look at `count` before you rely on it. Reports and templates hold real values from the workload, so take care where you log them.
 
 ## What's proved
-These hold for every expression and every set of marks, for calls that return. That no call panics is only tested. The first three are in proved.stet.
+These hold for every expression, set of marks and workload, for calls that return. proved.stet states the main ones, in terms that are defined in meaning.stet, alike.stet and truth.stet.
+
+Shapes:
 - Filling a shape with its extracted values and names succeeds, and restores the expression exactly.
 - Expressions that differ at a structural position never share a shape.
-- The template of the group that an expression joined fits it and restores it exactly, whatever is added before or after.
-- Filling a shape only succeeds if each value has its slot's type, and each name outside the structural positions still refers to the same `bind`, or to none.
-- The step that widens a group's summary for one more expression loosens no more than it has to: a constant slot that has its value again stays constant, and equal slots that are equal again stay equal.
+- Expressions share a shape exactly when they differ only in the values of their literals, the contents of their literal lists and the spelling of their local names. Their structural positions have to be written alike, with each name there referring to the same `bind`, or to none.
+- If filling a shape succeeds, the result has that shape under the same marks, and extracting it gives back just the values and names that were put in. So no value has the wrong type, and no name is captured or left unbound, even at a structural position.
+
+Reports:
+- `groups()` has one group for each shape that was added, and no others. The largest comes first, and ties are in the order that they were first seen.
+- A group's `count` is the number of expressions of its shape. `constant_slots` and `equal_slots` list just the slots that were constant, or equal, in all of them, in order and without repeats.
+
+Templates:
+- The template of the group that an expression joined fits it, whatever is added before or after.
+- A template fits an expression exactly when it has the group's shape, the reported constants, and equal values in the reported equal slots.
+- A template restores every expression that it fits. If filling it succeeds, it fits the result, and extracts just the values and names that were put in.
+
+Refusals and panics:
+- When a shape or a template refuses bindings, it gives the right counts, or the first value of the wrong type and the type that was wanted. If the counts and types are right, it can only refuse a name.
+- No index in the package's own code is out of range, and its one `panic` is never reached.
+
+The proofs rely on what Stet's standard library claims of its lists, Maps, Sets and sort. They don't rule out running out of stack or memory (see Size). A count that passes 2^63 - 1 is checked at run time, and panics.
 
 ## What's only tested
-- That similar expressions do share a shape, and that filling in other names never changes the shape, even at a structural position. Both are checked on random trees, the first against a model.
-- The counts, the order of groups, and the `constant_slots` and `equal_slots` of a whole workload, which are compared with whole columns of values.
-- That a template refuses what breaks its pattern, and how everything prints.
+- How everything prints, including the text of a refusal.
+- Which name a refusal is about, and whether it's called `captured` or `structural_name`.
+- That a template's parameters are numbered from left to right.
+- The calls that make a tree, such as `int` and `bind`, and `Float.value`. The proofs start from the `Expr` that they return.
+
+In case a claim is itself wrong, tests also compare shapes with a model on random trees and marks, and reports with whole columns of values.
 
 ## Size
 test/scale.stet runs 200,000 queries, 50,000 shapes and single expressions of 200,000 nodes. A small query takes about 2 µs to add. The calls recurse, so an expression's depth is limited by the stack, and overflowing it is a panic. 50,000 levels have worked in a native build. Time is linear in an expression's size, times how deeply its binds or its non-literal lists nest, so limit the depth in your parser if the input is untrusted.

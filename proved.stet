@@ -1,8 +1,8 @@
 // The package's promises, stated for its real functions. This file is only here for its proofs.
 
 import ./shapes {
-  Bindings, Expr, Extracted, Group, Template, extracts_one_way, Mark, Workload,
-  alike_means_one_shape, are_alike, extract, kept_alike, one_shape_means_alike, structural_at,
+  Bindings, Expr, Extracted, Group, Mark, Template, Workload, alike_means_one_shape, are_alike,
+  extract, extracts_one_way, kept_alike, one_shape_means_alike, structural_at,
   template_follows_report,
 }
 

@@ -1,6 +1,6 @@
 // No call may need much more memory than its input and its answer do.
 
-import shapes { Workload, call, int, list }
+import shapes { Mark, Workload, call, int, list, name }
 import tasks
 
 // Each input here takes about a megabyte or less. A test fails if it goes over the limit.
@@ -13,4 +13,10 @@ test "a template turns down one long list among many short ones, without copying
 
   lopsided = call("f", [list(List.filled_by(2000, int))] + List.filled(1999, list([])))
   expect not tasks.isolated(limits, () => template.fits(lopsided))
+}
+
+test "a report doesn't copy the marks for each group" {
+  var workload = Workload(List.filled_by(500, n => Mark.argument("operator{n}", 0)))
+  for n in 0..2000 { workload.add(name("column{n}")) }
+  expect tasks.isolated(limits, () => workload.groups().size) == 2000
 }

@@ -120,8 +120,17 @@ pub fn Pattern.arguments_in(self, row: [Expr]) -> List<Expr>? {
     found == @first_slots.map(slot => row[slot]) and @row_for(found) == row
   }
 
-  arguments = @first_slots.map(slot => row[slot])
-  if @row_for(arguments) == row { arguments } else { none }
+  // Compare in place, since `row_for` would copy one long value into each slot that shares it.
+  for slot, source in @sources {
+    is_admitted = match source {
+      :constant(value) => row[slot] == value
+      :parameter(parameter) => row[slot] == row[@first_slots[parameter]]
+    }
+
+    if not is_admitted { return none }
+  }
+
+  @first_slots.map(slot => row[slot])
 }
 
 pub fn Pattern.row_for(self, arguments: [Expr]) -> List<Expr> {

@@ -4,7 +4,7 @@ part of shapes
 
 // Slots that never varied hold their values, and slots that were always equal share a parameter.
 // Parameters are numbered afresh, from left to right.
-pub type Template { shape: Shape, marks: List<Mark>, pattern: Pattern }
+pub type Template { shape: Shape, marks: Frozen<List<Mark>>, pattern: Pattern }
   claim @shape.is_standard(@marks) and keeps_types(@pattern, @shape.slots)
 
 Template is Equal

@@ -5,10 +5,12 @@ part of shapes
 // It keeps a summary for each shape, and not the expressions, so it only grows with new shapes.
 pub type Workload {
   pub readonly marks: List<Mark>,
+  shared_marks: Frozen<List<Mark>>,  // Templates share this, so that groups don't each copy them.
   tallies: Map<Shape, Tally>,
   // What was extracted from each expression. This is only for claims, and is never stored.
   pub readonly added: ProofOnly<List<Extracted>> = proof_only([]),
 }
+  claim @shared_marks.value == @marks
   claim every extracted in @added { @tallies.has(extracted.shape) }
   claim every shape, tally in @tallies {
     shape.is_standard(@marks) and keeps_types(tally.pattern, shape.slots)
@@ -55,7 +57,7 @@ pub data ConstantSlot { slot: Size, value: Expr }
 pub fn Workload.new(take marks: List<Mark> = []) -> Workload {
   claim result.marks == marks and result.added == []
 
-  Workload { marks, tallies: Map() }
+  Workload { marks, shared_marks: Frozen.of(marks), tallies: Map() }
 }
 
 // Returns the id of the group that `expr` joined.
@@ -118,7 +120,7 @@ fn Workload.report(self, id: Size) -> Group {
     count: tally.count,
     constant_slots: constant_slots(tally.pattern),
     equal_slots: tally.pattern.equal_slots(),
-    template: Template { shape, marks: @marks, pattern: tally.pattern },
+    template: Template { shape, marks: @shared_marks, pattern: tally.pattern },
   }
 }
 

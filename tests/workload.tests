@@ -1,4 +1,4 @@
-import shapes { Expr, Workload, call, int, name, text }
+import shapes { Expr, Mark, Workload, call, int, name, text }
 
 fn equals(column: Str, value: Expr) -> Expr { call("=", [name(column), value]) }
 
@@ -50,4 +50,20 @@ test "a workload uses its marks" {
   var workload = Workload([:argument("=", 1)])
   for n in [1, 2, 2] { workload.add(equals("id", int(n))) }
   expect workload.groups().map(group => "{group.shape}") == [`=(id, {2})`, `=(id, {1})`]
+}
+
+test "a workload's marks read as a list" {
+  marks: List<Mark> = [:argument("=", 1), :arguments_from("f", 0)]
+  workload = Workload(marks)
+  expect workload.marks == marks and workload.marks.size == 2 and workload.marks[0] == marks[0]
+  expect Workload(workload.marks).marks == marks
+  expect Workload(workload.marks + marks).marks.size == 4
+  for mark in workload.marks { expect marks.has(mark) }
+}
+
+test "templates from two workloads are equal if their marks are too" {
+  var one = Workload([:argument("f", 0)]), other = Workload([:argument(each("f", "g"), 0)])
+  one.add(int(1))
+  other.add(int(1))
+  expect (one.groups()[0].template == other.groups()[0].template) == (one.marks == other.marks)
 }

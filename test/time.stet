@@ -1,5 +1,5 @@
 // No call may take much longer on a deep expression than on a flat one of the same size.
-import shapes { Expr, extract, int, list, name }
+import shapes { Expr, bind, extract, int, list, name }
 import tasks
 
 const depth = 20_000
@@ -30,6 +30,13 @@ fn nested_lists_are_quick() -> Bool {
   is_quick("a name at the end of nested lists", () => extract(expr).shape.slots.size == width)
 }
 
+fn nested_binds_are_quick() -> Bool {
+  var expr = list(List.filled_by(width, n => name("c{n % 10_000}")))
+  for level in 0..depth { expr = bind("v{level}", expr) }
+  is_quick("columns inside nested binds", () => extract(expr).shape.name_count == depth)
+}
+
 fn main() -> u8 {
-  if nested_lists_are_quick() { 0 } else { 1 }
+  results = [nested_lists_are_quick(), nested_binds_are_quick()]
+  if results.has(false) { 1 } else { 0 }
 }

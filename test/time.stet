@@ -1,15 +1,18 @@
 // No call may take much longer on a deep expression than on a flat one of the same size.
-import shapes { Expr, bind, extract, int, list, name }
+
+import shapes { Expr, Mark, Workload, bind, call, extract, int, list, name }
 import tasks
 
 const depth = 20_000
 const width = 200_000
 
-// Each call here takes some tens of milliseconds, and one that took `depth` times `width` steps
-// would need many seconds.
-fn is_quick(title: Str, work: fn() -> Bool) -> Bool {
-  is_right = tasks.isolated(tasks.Limits { cpu: :total(2s) }, work) catch tasks.StopReport(report) {
-    Log.line("{title}: {report}")
+// Going through one expression takes some tens of milliseconds. A call that took `depth` times
+// `width` steps would need many seconds.
+const limits = tasks.Limits { cpu: :total(3s) }
+
+fn is_quick(title: Str, work: fn() -> Bool fails shapes.FillError) -> Bool {
+  is_right = tasks.isolated(limits, work) catch e {
+    Log.line("{title}: {e}")
     return false
   }
 
@@ -17,16 +20,15 @@ fn is_quick(title: Str, work: fn() -> Bool) -> Bool {
   is_right
 }
 
-// A list of one item, which is moved and not copied.
-fn only(take item: Expr) -> List<Expr> {
-  var items = List<Expr>()
-  items.push(item)
+// A list literal would copy `last`.
+fn ending_with(take items: List<Expr>, take last: Expr) -> List<Expr> {
+  items.push(last)
   items
 }
 
 fn nested_lists_are_quick() -> Bool {
   var expr = list(List.filled_by(width, int) + [name("x")])
-  for _ in 0..depth { expr = list(only(expr)) }
+  for _ in 0..depth { expr = list(ending_with([], expr)) }
   is_quick("a name at the end of nested lists", () => extract(expr).shape.slots.size == width)
 }
 
@@ -36,7 +38,54 @@ fn nested_binds_are_quick() -> Bool {
   is_quick("columns inside nested binds", () => extract(expr).shape.name_count == depth)
 }
 
+// What the levels of a deep expression are, and what the long list at its bottom holds.
+type Level = call | list | bind
+type Bottom = literals | literals_then_name | columns | locals
+
+const nestings: List<List<Level>> = [[:call], [:list], [:bind], [:call, :list, :bind]]
+
+fn deep_and_wide(nesting: [Level], bottom: Bottom) -> Expr {
+  var expr = list(List.filled_by(width, n => match bottom {
+    :literals => int(n)
+    :literals_then_name => if n < width - 1 { int(n) } else { name("x") }
+    :columns => name("c{n % depth}")
+    :locals => name("v{n % depth}")
+  }))
+
+  for level in 0..depth {
+    expr = match nesting[level % nesting.size] {
+      :call => call("f", ending_with([int(level)], expr))
+      :list => list(ending_with([int(level)], expr))
+      :bind => bind("v{level}", expr)
+    }
+  }
+
+  call("top", ending_with([], expr))
+}
+
+fn every_call_is_quick(title: Str, expr: Expr, marks: [Mark]) -> Bool {
+  is_quick("{title}, as a shape", () => {
+    extracted = extract(expr, marks)
+    extracted.shape.fill(extracted.bindings) == expr and "{expr}{extracted.shape}".size > width
+  })
+    and is_quick("{title}, in a workload", () => {
+      var workload = Workload(marks)
+      for _ in 0..2 { workload.add(expr) }
+      template = workload.groups()[0].template
+      template.extract(expr) is some(bindings) and template.fill(bindings) == expr
+    })
+}
+
 fn main() -> u8 {
-  results = [nested_lists_are_quick(), nested_binds_are_quick()]
+  var results: List<Bool> = [nested_lists_are_quick(), nested_binds_are_quick()]
+  for nesting in nestings {
+    for bottom in Bottom.all {
+      expr = deep_and_wide(nesting, bottom)
+      title = "{bottom} in {nesting}"
+      results.push(every_call_is_quick(title, expr, []))
+      results.push(every_call_is_quick("structural {title}", expr, [:argument("top", 0)]))
+    }
+  }
+
   if results.has(false) { 1 } else { 0 }
 }

@@ -21,6 +21,15 @@ proof fn still_spells(node: Node, expr: Expr, scope: [Text], before: Bindings, a
   }
 }
 
+proof fn slots_count_one_each(nodes: [Node]) {
+  require every node in nodes { node is :slot(_) }
+  claim every at in 0..=nodes.size { slots_before(nodes, at) == at }
+  claim binds_before(nodes, nodes.size) == 0
+  decreases nodes.size
+
+  if nodes.size > 0 { slots_count_one_each(nodes[..nodes.size - 1]) }
+}
+
 proof fn spelled_in_range(node: Node, expr: Expr, scope: [Text], bindings: Bindings) {
   require node_spells(node, expr, scope, bindings.values, bindings.names)
   claim stays_in_range(node, scope.size, bindings.values.size, bindings.names.size)

@@ -95,8 +95,17 @@ fn lift(expr: Expr, marks: [Mark], edit scope: List<Text>, edit lifted: Bindings
 
   match expr {
     :literal(_) => lift_value(expr, edit lifted)
-    :list(_) if slot_type(expr) is not none => lift_value(expr, edit lifted)
-    :list(items) => :list(lift_each(items, none, marks, edit scope, edit lifted))
+    :list(items) if items.all(item => item is :literal(_)) => lift_value(expr, edit lifted)
+    :list(items) => {
+      // Fold the items after they're lifted. To ask first whether they're all constants would go
+      // through nested lists again at every level.
+      first = lifted.values.size
+      nodes = lift_each(items, none, marks, edit scope, edit lifted)
+      if nodes.any(node => node is not :slot(_)) { return :list(nodes) }
+      proof slots_count_one_each(nodes)
+      prove lifted.values[first..] == items
+      lift_value(:list(lifted.values.split_off(first)), edit lifted)
+    }
     :name(spelling) => if resolve(spelling, scope) is some(level) {
       :local(level)
     } else {
@@ -132,8 +141,8 @@ fn lift_each(
     and (old lifted.names).is_prefix_of(lifted.names)
   claim result.size == exprs.size
   claim every at, node in result { child_follows_marks(node, operator, at, marks) }
-  claim every at, node in result {
-    if node is :slot(_) { is_constant(exprs[at]) }
+  claim if operator is none {
+    every at, node in result { (node is :slot(_)) == is_constant(exprs[at]) }
   }
 
   claim every at, node in result {
@@ -196,7 +205,7 @@ fn references(expr: Expr, scope: [Text]) -> List<Reference> {
   free_names(expr).map(spelling => Reference { spelling, level: resolve(spelling, scope) })
 }
 
-fn lift_value(value: Expr, edit lifted: Bindings) -> Node {
+fn lift_value(take value: Expr, edit lifted: Bindings) -> Node {
   slot = lifted.values.size
   lifted.values.push(value)
   :slot(slot)

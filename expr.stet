@@ -52,29 +52,30 @@ fn free_names(expr: Expr) -> List<Text> {
   claim every spelling: Text { result.has(spelling) == is_free(spelling, expr) }
   claim result == with_free_names([], expr, [])
 
-  var bound = List<Text>(), found = Set<Text>()
+  var bound = Scope(), found = Set<Text>()
   add_free_names(expr, edit bound, edit found)
   found.keys()
 }
 
-fn add_free_names(expr: Expr, edit bound: List<Text>, edit found: Set<Text>) {
-  claim bound == old bound
-  claim found.keys() == with_free_names((old found).keys(), expr, bound)
+fn add_free_names(expr: Expr, edit bound: Scope, edit found: Set<Text>) {
+  claim bound.names == old bound.names
+  claim found.keys() == with_free_names((old found).keys(), expr, bound.names)
 
   match expr {
     :literal(_) => {}
-    :name(spelling) => if not bound.has(spelling) { found.add(spelling) }
+    :name(spelling) => if bound.resolve(spelling) is none { found.add(spelling) }
     :list(children) | :call(_, children) => {
       for at, child in children {
-        invariant found.keys() == with_first_free_names((old found).keys(), children, at, bound)
+        invariant found.keys()
+          == with_first_free_names((old found).keys(), children, at, bound.names)
 
         add_free_names(child, edit bound, edit found)
       }
     }
     :bind(local, body) => {
-      bound.push(local)
+      bound.enter(local)
       add_free_names(body, edit bound, edit found)
-      _ = bound.pop()
+      bound.leave()
     }
   }
 }

@@ -44,7 +44,7 @@ pub fn Shape.fill(self, bindings: Bindings) -> Expr fails FillError {
     fail :wrong_name_count(Counts { expected: @name_count, given: bindings.names.size })
   }
 
-  var scope = List<Text>()
+  var scope = Scope()
   build(@root, bindings, edit scope)
 }
 
@@ -61,19 +61,20 @@ fn check_values(values: [Expr], types: [SlotType]) fails FillError {
   }
 }
 
-fn build(node: Node, bindings: Bindings, edit scope: List<Text>) -> Expr fails FillError {
-  proved require stays_in_range(node, scope.size, bindings.values.size, bindings.names.size)
+fn build(node: Node, bindings: Bindings, edit scope: Scope) -> Expr fails FillError {
+  proved require stays_in_range(node, scope.names.size, bindings.values.size, bindings.names.size)
   claim if succeeds {
-    scope == old scope and node_spells(node, result, scope, bindings.values, bindings.names)
+    scope.names == old scope.names
+      and node_spells(node, result, scope.names, bindings.values, bindings.names)
   }
 
   claim every expr: Expr {
-    if node_spells(node, expr, old scope, bindings.values, bindings.names) {
+    if node_spells(node, expr, old scope.names, bindings.values, bindings.names) {
       succeeds and result == expr
     }
   }
 
-  claim if fails FillError(error) { error.faults_name(old scope + bindings.names) }
+  claim if fails FillError(error) { error.faults_name(old scope.names + bindings.names) }
 
   match node {
     :slot(slot) => bindings.values[slot]
@@ -86,59 +87,60 @@ fn build(node: Node, bindings: Bindings, edit scope: List<Text>) -> Expr fails F
       :name(spelling)
     }
     :local(level) => {
-      check_name(scope[level], level, scope)
-      :name(scope[level])
+      check_name(scope.names[level], level, scope)
+      :name(scope.names[level])
     }
     :list(items) => :list(build_each(items, bindings, edit scope))
     :call(operator, arguments) => :call(operator, build_each(arguments, bindings, edit scope))
     :bind(index, body) => {
       local = bindings.names[index]
-      scope.push(local)
+      scope.enter(local)
       expr = build(body, bindings, edit scope)
-      _ = scope.pop()
+      scope.leave()
       :bind(local, expr)
     }
   }
 }
 
 // `level` is the bind that the name has to refer to, or none if it mustn't be local.
-fn check_name(spelling: Str, level: Level?, scope: [Text]) fails FillError {
-  proved require if level is some(at) { at < scope.size }
-  claim succeeds == refers_to(spelling, level, scope)
-  claim if fails FillError(error) { error.faults_name(scope) }
+fn check_name(spelling: Str, level: Level?, scope: Scope) fails FillError {
+  proved require if level is some(at) { at < scope.names.size }
+  claim succeeds == refers_to(spelling, level, scope.names)
+  claim if fails FillError(error) { error.faults_name(scope.names) }
 
-  if level is some(at) and scope[at] != spelling { fail :structural_name(spelling) }
-  if resolve(spelling, scope) != level { fail :captured(spelling) }
+  if level is some(at) and scope.names[at] != spelling { fail :structural_name(spelling) }
+  if scope.resolve(spelling) != level { fail :captured(spelling) }
 }
 
-fn build_each(nodes: [Node], bindings: Bindings, edit scope: List<Text>) -> List<Expr>
-    fails FillError {
+fn build_each(nodes: [Node], bindings: Bindings, edit scope: Scope) -> List<Expr> fails FillError {
   proved require every node in nodes {
-    stays_in_range(node, scope.size, bindings.values.size, bindings.names.size)
+    stays_in_range(node, scope.names.size, bindings.values.size, bindings.names.size)
   }
 
   claim if succeeds {
-    scope == old scope and result.size == nodes.size and every at, node in nodes {
-      node_spells(node, result[at], scope, bindings.values, bindings.names)
+    scope.names == old scope.names and result.size == nodes.size and every at, node in nodes {
+      node_spells(node, result[at], scope.names, bindings.values, bindings.names)
     }
   }
 
   claim every wanted: List<Expr> {
     if wanted.size == nodes.size and every at, node in nodes {
-      node_spells(node, wanted[at], old scope, bindings.values, bindings.names)
+      node_spells(node, wanted[at], old scope.names, bindings.values, bindings.names)
     } {
       succeeds and result == wanted
     }
   }
 
-  claim if fails FillError(error) { error.faults_name(old scope + bindings.names) }
+  claim if fails FillError(error) { error.faults_name(old scope.names + bindings.names) }
 
   var exprs = List<Expr>()
   for done, next in nodes {
-    invariant exprs.size == done and scope == old scope
+    invariant exprs.size == done and scope.names == old scope.names
     invariant every at, expr in exprs {
       every other: Expr {
-        if node_spells(nodes[at], other, scope, bindings.values, bindings.names) { other == expr }
+        if node_spells(nodes[at], other, scope.names, bindings.values, bindings.names) {
+          other == expr
+        }
       }
     }
 

@@ -115,17 +115,6 @@ spec fn node_spells(node: Node, expr: Expr, scope: [Text], values: [Expr], names
   }
 }
 
-// Whether `level` is the innermost bind of this spelling, or is none if there's no such bind.
-spec fn refers_to(spelling: Str, level: Level?, scope: [Text]) -> Bool {
-  if level is some(at) {
-    at < scope.size
-      and scope[at] == spelling
-      and every inner in at + 1..scope.size { scope[inner] != spelling }
-  } else {
-    every local in scope { local != spelling }
-  }
-}
-
 pub spec fn is_marked(operator: Str, at: Int, marks: [Mark]) -> Bool {
   any mark in marks {
     (mark is :argument(marked, position) and marked == operator and position == at)

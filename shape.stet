@@ -27,9 +27,6 @@ type Node =
   | call(Text, List<Node>)
   | bind(Size, Node)  // This is a position in `Bindings.names`.
 
-// A position in a scope, which lists the names of the binds around a node, outermost first.
-type Level = Size
-
 // A use of a name, and the bind that it refers to, if it's local.
 data Reference { spelling: Text, level: Level? }
 
@@ -40,7 +37,7 @@ pub fn extract(expr: Expr, marks: [Mark] = []) -> Extracted {
   claim result.shape.is_standard(marks)
   claim never panics except ["deep recursion"]
 
-  var bindings = Bindings {}, scope = List<Text>()
+  var bindings = Bindings {}, scope = Scope()
   root = lift(expr, marks, edit scope, edit bindings)
   proof spelled_in_range(root, expr, [], bindings)
   slots = bindings.values.map(value => slot_type(value) else panic("only constants are lifted"))
@@ -70,22 +67,15 @@ fn Literal.slot_type(self) -> SlotType {
   }
 }
 
-// Finds the bind that a name refers to, which is the innermost one of its spelling.
-fn resolve(spelling: Str, scope: [Text]) -> Level? {
-  claim refers_to(spelling, result, scope)
-
-  scope.find_last_where(local => local == spelling)
-}
-
-fn lift(expr: Expr, marks: [Mark], edit scope: List<Text>, edit lifted: Bindings) -> Node {
-  claim scope == old scope
+fn lift(expr: Expr, marks: [Mark], edit scope: Scope, edit lifted: Bindings) -> Node {
+  claim scope.names == old scope.names
   claim if every value in old lifted.values { is_constant(value) } {
     every value in lifted.values { is_constant(value) }
   }
 
   claim (old lifted.values).is_prefix_of(lifted.values)
     and (old lifted.names).is_prefix_of(lifted.names)
-  claim node_spells(result, expr, scope, lifted.values, lifted.names)
+  claim node_spells(result, expr, scope.names, lifted.values, lifted.names)
   claim node_keeps(result, expr, marks)
   claim follows_marks(result, marks)
   claim (result is :slot(_)) == is_constant(expr)
@@ -106,7 +96,7 @@ fn lift(expr: Expr, marks: [Mark], edit scope: List<Text>, edit lifted: Bindings
       prove lifted.values[first..] == items
       lift_value(:list(lifted.values.split_off(first)), edit lifted)
     }
-    :name(spelling) => if resolve(spelling, scope) is some(level) {
+    :name(spelling) => if scope.resolve(spelling) is some(level) {
       :local(level)
     } else {
       :name(spelling)
@@ -116,9 +106,9 @@ fn lift(expr: Expr, marks: [Mark], edit scope: List<Text>, edit lifted: Bindings
     :bind(local, body) => {
       index = lifted.names.size
       lifted.names.push(local)
-      scope.push(local)
+      scope.enter(local)
       node = lift(body, marks, edit scope, edit lifted)
-      _ = scope.pop()
+      scope.leave()
       :bind(index, node)
     }
   }
@@ -129,10 +119,10 @@ fn lift_each(
   exprs: [Expr],
   operator: Str?,
   marks: [Mark],
-  edit scope: List<Text>,
+  edit scope: Scope,
   edit lifted: Bindings,
 ) -> List<Node> {
-  claim scope == old scope
+  claim scope.names == old scope.names
   claim if every value in old lifted.values { is_constant(value) } {
     every value in lifted.values { is_constant(value) }
   }
@@ -157,14 +147,14 @@ fn lift_each(
   claim lifted.names.size == old lifted.names.size + result.sum(node => binds_in(node))
   claim every at, node in result { child_keeps(node, exprs[at], operator, at, marks) }
   claim every at, node in result {
-    node_spells(node, exprs[at], scope, lifted.values, lifted.names)
+    node_spells(node, exprs[at], scope.names, lifted.values, lifted.names)
   }
 
   var nodes = List<Node>()
   for at, expr in exprs {
-    invariant nodes.size == at and scope == old scope
+    invariant nodes.size == at and scope.names == old scope.names
     invariant every done, node in nodes {
-      node_spells(node, exprs[done], scope, lifted.values, lifted.names)
+      node_spells(node, exprs[done], scope.names, lifted.values, lifted.names)
     }
 
     // The prover can find these, but only after a long search.
@@ -184,9 +174,9 @@ fn lift_each(
       spec before = lifted
       node = lift(expr, marks, edit scope, edit lifted)
       prove every done, earlier in nodes {
-        node_spells(earlier, exprs[done], scope, lifted.values, lifted.names)
+        node_spells(earlier, exprs[done], scope.names, lifted.values, lifted.names)
       } by {
-        still_spells(earlier, exprs[done], scope, before, lifted)
+        still_spells(earlier, exprs[done], scope.names, before, lifted)
       }
 
       nodes.push(node)
@@ -198,11 +188,11 @@ fn lift_each(
 
 // Without these, `a => b => f(a)` and `b => a => f(a)` would share a shape if f's argument were
 // structural.
-fn references(expr: Expr, scope: [Text]) -> List<Reference> {
-  claim every reference in result { refers_to(reference.spelling, reference.level, scope) }
+fn references(expr: Expr, scope: Scope) -> List<Reference> {
+  claim every reference in result { refers_to(reference.spelling, reference.level, scope.names) }
   claim lists_free_names(result, expr)
 
-  free_names(expr).map(spelling => Reference { spelling, level: resolve(spelling, scope) })
+  free_names(expr).map(spelling => Reference { spelling, level: scope.resolve(spelling) })
 }
 
 fn lift_value(take value: Expr, edit lifted: Bindings) -> Node {

@@ -13,3 +13,4 @@ part meaning, alike, truth, standard, lemmas, sharing
 
 import json
 import ./pattern { Pattern, are_always_equal, are_slots_in_order, never_varies }
+import ./scope { Level, Scope, refers_to }

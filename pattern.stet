@@ -17,6 +17,11 @@ pub type Pattern {
   claim every parameter, slot in @first_slots {
     slot < @sources.size and @sources[slot] is :parameter(used) and used == parameter
   }
+  // Parameters are numbered from left to right, by the slots where they first appear.
+  claim every slot, source in @sources {
+    if source is :parameter(parameter) { @first_slots[parameter] <= slot }
+  }
+  claim are_slots_in_order(@first_slots, @sources.size)
 
 pub fn Pattern.new(row: [Expr]) -> Pattern {
   claim result.admits(row)

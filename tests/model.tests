@@ -1,7 +1,7 @@
 // Compares shapes with a model that looks at two expressions side by side, and extracts nothing.
 
 import random
-import shapes { Bindings, Expr, Literal, Mark, extract }
+import shapes { Bindings, Expr, FillError, Literal, Mark, extract }
 import ./samples { sample_expr, sample_marks, sample_name, varied }
 
 fn is_constant(expr: Expr) -> Bool {
@@ -98,4 +98,56 @@ test "a shape is restored with its own names, and other names never change it" {
   }
 
   expect refused > 300 and renamed > 300
+}
+
+// A bind's name as it's written, and the name that it's been given.
+data Renamed { was: Text, now: Text }
+
+// Renames each bind by taking from `names`, and fails at the first use of a name that this breaks.
+fn renamed(
+  expr: Expr,
+  binds: List<Renamed>,
+  is_kept: Bool,
+  marks: [Mark],
+  edit names: List<Text>,
+) -> Expr fails FillError {
+  match expr {
+    :literal(_) => expr
+    :name(was) => {
+      binder = binds.find_last_where(pair => pair.was == was)
+      now = if binder is some(at) { binds[at].now } else { was }
+      if is_kept and now != was { fail :structural_name(was) }
+      if binds.find_last_where(pair => pair.now == now) != binder { fail :captured(now) }
+      :name(now)
+    }
+    :list(items) => :list(items.map(item => renamed(item, binds, is_kept, marks, edit names)))
+    :call(operator, arguments) => :call(operator, List.filled_by(arguments.size, at => {
+      renamed(arguments[at], binds, is_kept or is_marked(operator, at, marks), marks, edit names)
+    }))
+    :bind(was, body) => {
+      now = if is_kept { was } else { names.remove(0) }
+      :bind(now, renamed(body, binds + [Renamed { was, now }], is_kept, marks, edit names))
+    }
+  }
+}
+
+test "new names are put in, or refused for the first use that they'd break, as the model says" {
+  var rng = random.new(7), captured = 0, structural = 0
+  for _ in 0..10_000 {
+    marks = sample_marks(edit rng)
+    expr = sample_expr(edit rng)
+    extracted = extract(expr, marks)
+    var names = extracted.bindings.names.map(_ => sample_name(edit rng))
+    bindings = Bindings { ..extracted.bindings, names }
+
+    expected = renamed(expr, [], false, marks, edit names) catch refusal {
+      expect extracted.shape.fill(bindings) fails error and error == refusal
+      if refusal is :captured(_) { captured += 1 } else { structural += 1 }
+      continue
+    }
+
+    expect extracted.shape.fill(bindings) == expected
+  }
+
+  expect captured > 300 and structural > 30
 }

@@ -1,4 +1,7 @@
-import shapes { bind, bool, call, custom, extract, float, int, list, name, null, text }
+import json
+import random
+import shapes { Expr, Shape, bind, bool, call, custom, extract, float, int, list, name, null, text }
+import ./samples { sample_expr, sample_marks }
 
 test "a tree prints as nested calls" {
   query = call("and", [call("=", [name("u.id"), int(-7)]), call("in", [name("tag"), list([])])])
@@ -49,4 +52,22 @@ test "words and symbols aren't quoted" {
 test "a float never prints like an int" {
   floats = list([float(0.0), float(-3.0), float(1e15), float(1e300), float(-F64.infinity())])
   expect "{floats}" == "[0.0, -3.0, 1000000000000000.0, 1e+300, -Infinity]"
+}
+
+test "a value prints in full" (number: F64, whole: Int, words: Text) {
+  if number.is_finite() { expect "{float(number)}".to_float()?.bits() == number.bits() }
+  expect "{int(whole)}".to_int() == whole
+  expect json.decode<Text>("{text(words)}") == words
+}
+
+test "expressions that differ print differently, and so do shapes" {
+  var rng = random.new(8), exprs = Map<Text, Expr>(), seen = Map<Text, Shape>()
+  for _ in 0..10_000 {
+    expr = sample_expr(edit rng, 2)
+    shape = extract(expr, sample_marks(edit rng)).shape
+    expect exprs.get_or_insert("{expr}", expr) == expr
+    expect seen.get_or_insert("{shape}", shape) == shape
+  }
+
+  expect exprs.size > 2000 and seen.size > 2000
 }

@@ -192,6 +192,7 @@ fn references(expr: Expr, scope: Scope) -> List<Reference> {
   claim every reference in result { refers_to(reference.spelling, reference.level, scope.names) }
   claim lists_free_names(result, expr)
 
+  hint.no_inline()  // Inlined, its locals take stack at every level, and halve the depth that fits.
   free_names(expr).map(spelling => Reference { spelling, level: scope.resolve(spelling) })
 }
 

@@ -3,7 +3,7 @@
 import shapes { Expr, Mark, Workload, bind, call, extract, int, list, name }
 import tasks
 
-const depth = 20_000
+const depth = 50_000  // README.md says that this many levels work.
 const width = 200_000
 
 // Going through one expression takes some tens of milliseconds. A call that took `depth` times

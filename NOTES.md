@@ -4,6 +4,8 @@
 - **Is a list's slot typed by its items?** Decided: no. Lists "of any length" have to share a slot, and an empty list has no item type. So `[]`, `[1, 2]` and `["a", null]` all fill a slot of type `list`.
 - **Is a local name at a structural position standardized?** Decided: no, since two expressions that differ there would then share a shape. Its spelling and the binder that it refers to are both part of the shape.
 - **Are two slots that never vary, and hold the same value, also "always equal"?** Decided: yes, so they're in both parts of the report.
+- **Does a structural position that holds a local name also fix the value that's bound to it?** Decided: no, just the name. So `let p = 2 in round(x, p)` and `let p = 3 in round(x, p)` share a shape even if round's places are marked. The package can't tell which argument of a `let` is its value. A caller can mark that argument too, or a `bind` could be made to carry its value.
+- **Should an expression that's too deep be refused?** Decided: no, since the spec gives no limit, so it overflows the stack and panics. The alternative is a limit on depth, which `extract`, `add` and `fits` would fail with, and every caller would have to handle.
 
 ## Rules that must always hold
 1. Filling a shape with the values and names that were extracted gives my expression back exactly.
@@ -21,7 +23,7 @@
 - A name refers to the innermost `bind` of its spelling. Any other name stays in the shape.
 - Filling reports the first fault that it finds. It checks the number of values, their types from the left, the number of names, and then the names.
 - Filling refuses a new name for a `bind` that a structural position refers to.
-- A structural position that holds a local name fixes that name, and not the value that's bound to it.
+- Printing escapes a text as JSON does, so Unicode's other control characters and its direction marks come out as they are. Every NaN prints as `NaN`.
 - A mark for an operator or a position that doesn't occur has no effect.
 - A template leaves local names free, even if every expression in its group used the same ones.
 - Groups of the same size are listed in the order that they were first seen.

@@ -63,6 +63,7 @@ Reports:
 Templates:
 - The template of the group that an expression joined fits it, whatever is added before or after.
 - A template fits an expression exactly when it has the group's shape, the reported constants, and equal values in the reported equal slots.
+- A template's parameters are numbered from left to right, by where each first appears.
 - A template restores every expression that it fits. If filling it succeeds, it fits the result, and extracts just the values and names that were put in.
 
 Refusals and panics:
@@ -74,10 +75,14 @@ The proofs rely on what Stet's standard library claims of its lists, Maps, Sets 
 ## What's only tested
 - How everything prints, including the text of a refusal.
 - Which name a refusal is about, and whether it's called `captured` or `structural_name`.
-- That a template's parameters are numbered from left to right.
 - The calls that make a tree, such as `int` and `bind`, and `Float.value`. The proofs start from the `Expr` that they return.
+- How much time and memory a call takes (see Size).
 
-In case a claim is itself wrong, tests also compare shapes with a model on random trees and marks, and reports with whole columns of values.
+In case a claim is itself wrong, tests also compare shapes and refusals with a model on random trees and marks, and reports with whole columns of values.
 
 ## Size
-test/scale.stet runs 200,000 queries, 50,000 shapes and single expressions of 200,000 nodes. A small query takes about 2 µs to add. The calls recurse, so an expression's depth is limited by the stack, and overflowing it is a panic. 50,000 levels have worked in a native build. Time is linear in an expression's size, times how deeply its binds or its non-literal lists nest, so limit the depth in your parser if the input is untrusted.
+A small query takes about 2 µs to add. Time is linear in an expression's size, however it nests. Each argument of a call is compared with each mark, so hundreds of marks make that several times slower. A workload never forgets a shape, so its memory grows with each new one.
+
+The calls recurse, so an expression's depth is limited by the stack, and overflowing it is a panic. 50,000 levels work in a native program, and a browser's stack holds far fewer. Limit the depth in your parser if the input is untrusted.
+
+test/scale.stet runs 200,000 queries, 50,000 shapes and single expressions of 200,000 nodes. test/time.stet puts a time limit on expressions that are both deep and wide, and tests/memory.tests puts a memory limit on lopsided ones.

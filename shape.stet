@@ -84,9 +84,7 @@ fn lift(expr: Expr, marks: [Mark], edit scope: Scope, edit lifted: Bindings) -> 
   claim lifted.names.size == old lifted.names.size + binds_in(result)
 
   match expr {
-    :literal(_) => lift_value(expr, edit lifted)
-    :list(items) if items.all(item => item is :literal(_)) => lift_value(expr, edit lifted)
-    :list(items) => {
+    :list(items) if items.any(item => item is not :literal(_)) => {
       // Fold the items after they're lifted. To ask first whether they're all constants would go
       // through nested lists again at every level.
       first = lifted.values.size
@@ -96,6 +94,7 @@ fn lift(expr: Expr, marks: [Mark], edit scope: Scope, edit lifted: Bindings) -> 
       prove lifted.values[first..] == items
       lift_value(:list(lifted.values.split_off(first)), edit lifted)
     }
+    :literal(_) | :list(_) => lift_value(expr, edit lifted)
     :name(spelling) => if scope.resolve(spelling) is some(level) {
       :local(level)
     } else {
@@ -192,7 +191,6 @@ fn references(expr: Expr, scope: Scope) -> List<Reference> {
   claim every reference in result { refers_to(reference.spelling, reference.level, scope.names) }
   claim lists_free_names(result, expr)
 
-  hint.no_inline()  // Inlined, its locals take stack at every level, and halve the depth that fits.
   free_names(expr).map(spelling => Reference { spelling, level: scope.resolve(spelling) })
 }
 

@@ -11,7 +11,6 @@ part expr, marks, shape, fill, workload, template, notation
 // These are only for the proofs.
 part meaning, alike, truth, standard, lemmas, sharing
 
-import hint
 import json
 import ./pattern { Pattern, are_always_equal, are_slots_in_order, never_varies }
 import ./scope { Level, Scope, refers_to }

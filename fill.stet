@@ -44,8 +44,9 @@ pub fn Shape.fill(self, bindings: Bindings) -> Expr fails FillError {
     fail :wrong_name_count(Counts { expected: @name_count, given: bindings.names.size })
   }
 
-  var scope = Scope()
-  build(@root, bindings, edit scope)
+  proof typed_values_are_accepted(@root, @slots, bindings.values, 0)
+  var scope = Scope(), next: Size = 0
+  build(@root, bindings.values, edit next, bindings.names, edit scope)
 }
 
 fn check_values(values: [Expr], types: [SlotType]) fails FillError {
@@ -61,23 +62,30 @@ fn check_values(values: [Expr], types: [SlotType]) fails FillError {
   }
 }
 
-fn build(node: Node, bindings: Bindings, edit scope: Scope) -> Expr fails FillError {
-  proved require stays_in_range(node, scope.names.size, bindings.values.size, bindings.names.size)
+// The node's slots take `values` in turn, from `next` on.
+fn build(node: Node, values: [Expr], edit next: Size, names: [Text], edit scope: Scope) -> Expr
+    fails FillError {
+  proved require stays_in_range(node, scope.names.size, names.size), accepts(node, values, next)
   claim if succeeds {
     scope.names == old scope.names
-      and node_spells(node, result, scope.names, bindings.values, bindings.names)
+      and next == old next + slots_in(node)
+      and has_shape(node, result, scope.names)
+      and holds(node, result, values, old next, names)
   }
 
   claim every expr: Expr {
-    if node_spells(node, expr, old scope.names, bindings.values, bindings.names) {
+    if has_shape(node, expr, old scope.names) and holds(node, expr, values, old next, names) {
       succeeds and result == expr
     }
   }
 
-  claim if fails FillError(error) { error.faults_name(old scope.names + bindings.names) }
+  claim if fails FillError(error) { error.faults_name(old scope.names + names) }
 
   match node {
-    :slot(slot) => bindings.values[slot]
+    :slot(_) => {
+      next += 1
+      values[next - 1]
+    }
     :structural(expr, used) => {
       for reference in used { check_name(reference.spelling, reference.level, scope) }
       expr
@@ -90,12 +98,13 @@ fn build(node: Node, bindings: Bindings, edit scope: Scope) -> Expr fails FillEr
       check_name(scope.names[level], level, scope)
       :name(scope.names[level])
     }
-    :list(items) => :list(build_each(items, bindings, edit scope))
-    :call(operator, arguments) => :call(operator, build_each(arguments, bindings, edit scope))
+    :list(items) => :list(build_each(items, values, edit next, names, edit scope))
+    :call(operator, arguments) =>
+      :call(operator, build_each(arguments, values, edit next, names, edit scope))
     :bind(index, body) => {
-      local = bindings.names[index]
+      local = names[index]
       scope.enter(local)
-      expr = build(body, bindings, edit scope)
+      expr = build(body, values, edit next, names, edit scope)
       scope.leave()
       :bind(local, expr)
     }
@@ -112,39 +121,47 @@ fn check_name(spelling: Str, level: Level?, scope: Scope) fails FillError {
   if scope.resolve(spelling) != level { fail :captured(spelling) }
 }
 
-fn build_each(nodes: [Node], bindings: Bindings, edit scope: Scope) -> List<Expr> fails FillError {
-  proved require every node in nodes {
-    stays_in_range(node, scope.names.size, bindings.values.size, bindings.names.size)
-  }
-
+fn build_each(
+  nodes: [Node],
+  values: [Expr],
+  edit next: Size,
+  names: [Text],
+  edit scope: Scope,
+) -> List<Expr> fails FillError {
+  proved require every node in nodes { stays_in_range(node, scope.names.size, names.size) }
+  proved require every at, node in nodes { accepts(node, values, next + slots_before(nodes, at)) }
   claim if succeeds {
-    scope.names == old scope.names and result.size == nodes.size and every at, node in nodes {
-      node_spells(node, result[at], scope.names, bindings.values, bindings.names)
-    }
+    scope.names == old scope.names
+      and next == old next + slots_before(nodes, nodes.size)
+      and result.size == nodes.size
+      and (every at, node in nodes { has_shape(node, result[at], scope.names) })
+      and each_holds(nodes, result, values, old next, names)
   }
 
   claim every wanted: List<Expr> {
-    if wanted.size == nodes.size and every at, node in nodes {
-      node_spells(node, wanted[at], old scope.names, bindings.values, bindings.names)
-    } {
+    if wanted.size == nodes.size
+        and (every at, node in nodes { has_shape(node, wanted[at], old scope.names) })
+        and each_holds(nodes, wanted, values, old next, names) {
       succeeds and result == wanted
     }
   }
 
-  claim if fails FillError(error) { error.faults_name(old scope.names + bindings.names) }
+  claim if fails FillError(error) { error.faults_name(old scope.names + names) }
 
   var exprs = List<Expr>()
-  for done, next in nodes {
+  for done, node in nodes {
     invariant exprs.size == done and scope.names == old scope.names
+    invariant next == old next + slots_before(nodes, done)
     invariant every at, expr in exprs {
       every other: Expr {
-        if node_spells(nodes[at], other, scope.names, bindings.values, bindings.names) {
+        if has_shape(nodes[at], other, scope.names)
+            and holds(nodes[at], other, values, old next + slots_before(nodes, at), names) {
           other == expr
         }
       }
     }
 
-    exprs.push(build(next, bindings, edit scope))
+    exprs.push(build(node, values, edit next, names, edit scope))
   }
 
   exprs

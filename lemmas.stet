@@ -2,22 +2,67 @@
 
 part of shapes
 
-// Lifting more values and names doesn't disturb the nodes that have been made.
-proof fn still_spells(node: Node, expr: Expr, scope: [Text], before: Bindings, after: Bindings) {
-  require node_spells(node, expr, scope, before.values, before.names)
-  require before.values.is_prefix_of(after.values), before.names.is_prefix_of(after.names)
-  claim node_spells(node, expr, scope, after.values, after.names)
+// A node's values can be moved to another list, and more names can be lifted.
+proof fn still_holds(
+  node: Node,
+  expr: Expr,
+  values: [Expr],
+  first: Int,
+  names: [Text],
+  moved: [Expr],
+  moved_first: Int,
+  more_names: [Text],
+) {
+  require holds(node, expr, values, first, names), names.is_prefix_of(more_names)
+  require 0 <= first, first + slots_in(node) <= values.size
+  require 0 <= moved_first, moved_first + slots_in(node) <= moved.size
+  require every slot in first..first + slots_in(node) {
+    values[slot] == moved[slot - first + moved_first]
+  }
+
+  claim holds(node, expr, moved, moved_first, more_names)
 
   if node is :list(nodes) | :call(_, nodes) and expr is :list(exprs) | :call(_, exprs) {
     prove every at, child in nodes {
-      node_spells(child, exprs[at], scope, after.values, after.names)
+      holds(child, exprs[at], moved, moved_first + slots_before(nodes, at), more_names)
     } by {
-      still_spells(child, exprs[at], scope, before, after)
+      skip = slots_before(nodes, at)
+      still_holds(
+        child,
+        exprs[at],
+        values,
+        first + skip,
+        names,
+        moved,
+        moved_first + skip,
+        more_names,
+      )
     }
   }
 
-  if node is :bind(_, inner) and expr is :bind(local, body) {
-    still_spells(inner, body, scope + [local], before, after)
+  if node is :bind(_, inner) and expr is :bind(_, body) {
+    still_holds(inner, body, values, first, names, moved, moved_first, more_names)
+  }
+}
+
+// Lifting more values and names doesn't disturb the nodes that have been made.
+proof fn each_still_holds(
+  nodes: [Node],
+  exprs: [Expr],
+  first: Int,
+  before: Bindings,
+  after: Bindings,
+) {
+  require each_holds(nodes, exprs, before.values, first, before.names)
+  require 0 <= first, first + slots_before(nodes, nodes.size) == before.values.size
+  require before.values.is_prefix_of(after.values), before.names.is_prefix_of(after.names)
+  claim each_holds(nodes, exprs, after.values, first, after.names)
+
+  prove every at, node in nodes {
+    holds(node, exprs[at], after.values, first + slots_before(nodes, at), after.names)
+  } by {
+    own = first + slots_before(nodes, at)
+    still_holds(node, exprs[at], before.values, own, before.names, after.values, own, after.names)
   }
 }
 
@@ -30,20 +75,76 @@ proof fn slots_count_one_each(nodes: [Node]) {
   if nodes.size > 0 { slots_count_one_each(nodes[..nodes.size - 1]) }
 }
 
-proof fn spelled_in_range(node: Node, expr: Expr, scope: [Text], bindings: Bindings) {
-  require node_spells(node, expr, scope, bindings.values, bindings.names)
-  claim stays_in_range(node, scope.size, bindings.values.size, bindings.names.size)
+proof fn spelled_in_range(
+  node: Node,
+  expr: Expr,
+  scope: [Text],
+  values: [Expr],
+  first: Int,
+  names: [Text],
+) {
+  require has_shape(node, expr, scope), holds(node, expr, values, first, names)
+  claim stays_in_range(node, scope.size, names.size) and accepts(node, values, first)
 
   if node is :list(nodes) | :call(_, nodes) and expr is :list(exprs) | :call(_, exprs) {
     prove every at, child in nodes {
-      stays_in_range(child, scope.size, bindings.values.size, bindings.names.size)
+      stays_in_range(child, scope.size, names.size)
+        and accepts(child, values, first + slots_before(nodes, at))
     } by {
-      spelled_in_range(child, exprs[at], scope, bindings)
+      spelled_in_range(child, exprs[at], scope, values, first + slots_before(nodes, at), names)
     }
   }
 
   if node is :bind(_, inner) and expr is :bind(local, body) {
-    spelled_in_range(inner, body, scope + [local], bindings)
+    spelled_in_range(inner, body, scope + [local], values, first, names)
+  }
+}
+
+proof fn typed_values_are_accepted(node: Node, slots: [SlotType], values: [Expr], first: Int) {
+  require has_slots(node, slots, first), have_types(values, slots)
+  claim accepts(node, values, first)
+
+  match node {
+    :list(nodes) | :call(_, nodes) => {
+      prove every at, child in nodes {
+        accepts(child, values, first + slots_before(nodes, at))
+      } by {
+        typed_values_are_accepted(child, slots, values, first + slots_before(nodes, at))
+      }
+    }
+    :bind(_, inner) => typed_values_are_accepted(inner, slots, values, first)
+    else => {}
+  }
+}
+
+proof fn accepted_values_are_typed(node: Node, slots: [SlotType], values: [Expr]) {
+  require has_slots(node, slots, 0), accepts(node, values, 0)
+  require slots.size == slots_in(node), values.size == slots.size
+  claim have_types(values, slots)
+
+  prove every slot, value in values { has_type(value, slots[slot]) } by {
+    accepted_value_is_typed(node, slots, values, 0, slot)
+  }
+}
+
+proof fn accepted_value_is_typed(
+  node: Node,
+  slots: [SlotType],
+  values: [Expr],
+  first: Int,
+  slot: Int,
+) {
+  require has_slots(node, slots, first), accepts(node, values, first)
+  require first <= slot < first + slots_in(node)
+  claim 0 <= slot < slots.size and slot < values.size and has_type(values[slot], slots[slot])
+
+  match node {
+    :list(nodes) | :call(_, nodes) => {
+      at = child_with_slot(nodes, slot - first)
+      accepted_value_is_typed(nodes[at], slots, values, first + slots_before(nodes, at), slot)
+    }
+    :bind(_, inner) => accepted_value_is_typed(inner, slots, values, first, slot)
+    else => {}
   }
 }
 
@@ -51,32 +152,30 @@ pub proof fn kept_alike(shape: Shape, a: Expr, b: Expr, path: [Size], marks: [Ma
   require shape.keeps(a, marks), shape.keeps(b, marks)
   claim structural_at(a, path, marks) == structural_at(b, path, marks)
 
-  node_kept_alike(shape.root, a, b, path, marks)
+  node_kept_alike(shape.root, top(a), top(b), path, marks)
 }
 
-proof fn node_kept_alike(node: Node, a: Expr, b: Expr, path: [Size], marks: [Mark]) {
-  require node_keeps(node, a, marks), node_keeps(node, b, marks)
-  claim structural_at(a, path, marks) == structural_at(b, path, marks)
+proof fn node_kept_alike(node: Node, a: Place, b: Place, path: [Size], marks: [Mark]) {
+  require a.fills(node), b.fills(node), follows_marks(node, marks)
+  claim structural_at(a.expr, path, marks) == structural_at(b.expr, path, marks)
   decreases path.size
 
   step = path.first() else return
-  match (node, a, b) {
-    (:slot(_), _, _) => {
+  match node {
+    :slot(_) => {
       // Both expressions are constants here, so the path reaches nothing structural in either.
-      constant_has_no_structure(a, path, marks)
+      constant_has_no_structure(a.expr, path, marks)
 
       // The same holds for b.
-      constant_has_no_structure(b, path, marks)
+      constant_has_no_structure(b.expr, path, marks)
     }
-    (:list(nodes), :list(xs), :list(ys)) if step < nodes.size => {
-      node_kept_alike(nodes[step], xs[step], ys[step], path[1..], marks)
+    :list(nodes) if step < nodes.size => {
+      node_kept_alike(nodes[step], a.child(step), b.child(step), path[1..], marks)
     }
-    (:call(operator, nodes), :call(_, xs), :call(_, ys)) if step < nodes.size => {
-      if not is_marked(operator, step, marks) {
-        node_kept_alike(nodes[step], xs[step], ys[step], path[1..], marks)
-      }
+    :call(operator, nodes) if step < nodes.size and not is_marked(operator, step, marks) => {
+      node_kept_alike(nodes[step], a.child(step), b.child(step), path[1..], marks)
     }
-    (:bind(_, inner), :bind(_, x), :bind(_, y)) => node_kept_alike(inner, x, y, path[1..], marks)
+    :bind(_, inner) => node_kept_alike(inner, a.child(0), b.child(0), path[1..], marks)
     else => {}
   }
 }

@@ -82,12 +82,14 @@ spec fn lists_free_names(used: [Reference], expr: Expr) -> Bool {
 pub spec fn Shape.spells(self, expr: Expr, values: [Expr], names: [Text]) -> Bool {
   have_types(values, @slots)
     and names.size == @name_count
-    and node_spells(@root, expr, [], values, names)
+    and has_shape(@root, expr, [])
+    and holds(@root, expr, values, 0, names)
 }
 
-spec fn node_spells(node: Node, expr: Expr, scope: [Text], values: [Expr], names: [Text]) -> Bool {
+// Whether `expr` is this node with some values and names in it, inside the binds of `scope`.
+spec fn has_shape(node: Node, expr: Expr, scope: [Text]) -> Bool {
   match node {
-    :slot(slot) => slot < values.size and values[slot] == expr
+    :slot(slot) => has_type(expr, slot)
     :structural(kept, used) => {
       kept == expr
         and every reference in used { refers_to(reference.spelling, reference.level, scope) }
@@ -98,20 +100,73 @@ spec fn node_spells(node: Node, expr: Expr, scope: [Text], values: [Expr], names
     :list(nodes) => {
       expr is :list(items)
         and items.size == nodes.size
-        and every at, child in nodes { node_spells(child, items[at], scope, values, names) }
+        and every at, child in nodes { has_shape(child, items[at], scope) }
     }
     :call(operator, nodes) => {
       expr is :call(called, arguments)
         and called == operator
         and arguments.size == nodes.size
-        and every at, child in nodes { node_spells(child, arguments[at], scope, values, names) }
+        and every at, child in nodes { has_shape(child, arguments[at], scope) }
+    }
+    :bind(_, inner) => expr is :bind(local, body) and has_shape(inner, body, scope + [local])
+  }
+}
+
+// Whether `expr` has `values` at the node's slots, from `first` on, and `names` at its binds.
+spec fn holds(node: Node, expr: Expr, values: [Expr], first: Int, names: [Text]) -> Bool {
+  match node {
+    :slot(_) => 0 <= first < values.size and values[first] == expr
+    :structural(_, _) | :name(_) | :local(_) => true
+    :list(nodes) | :call(_, nodes) => {
+      expr is :list(exprs) | :call(_, exprs)
+        and exprs.size == nodes.size
+        and every at, child in nodes {
+          holds(child, exprs[at], values, first + slots_before(nodes, at), names)
+        }
     }
     :bind(index, inner) => {
       expr is :bind(local, body)
         and index < names.size
         and names[index] == local
-        and node_spells(inner, body, scope + [local], values, names)
+        and holds(inner, body, values, first, names)
     }
+  }
+}
+
+// The same, for a row of nodes and as many of `exprs`.
+spec fn each_holds(
+  nodes: [Node],
+  exprs: [Expr],
+  values: [Expr],
+  first: Int,
+  names: [Text],
+) -> Bool {
+  nodes.size <= exprs.size and every at, node in nodes {
+    holds(node, exprs[at], values, first + slots_before(nodes, at), names)
+  }
+}
+
+// Whether `slots` lists the types of the node's slots, from `first` on.
+spec fn has_slots(node: Node, slots: [SlotType], first: Int) -> Bool {
+  match node {
+    :slot(slot) => 0 <= first < slots.size and slots[first] == slot
+    :structural(_, _) | :name(_) | :local(_) => true
+    :list(nodes) | :call(_, nodes) => every at, child in nodes {
+      has_slots(child, slots, first + slots_before(nodes, at))
+    }
+    :bind(_, inner) => has_slots(inner, slots, first)
+  }
+}
+
+// Whether each of the node's slots can take its value, from `first` on.
+spec fn accepts(node: Node, values: [Expr], first: Int) -> Bool {
+  match node {
+    :slot(slot) => 0 <= first < values.size and has_type(values[first], slot)
+    :structural(_, _) | :name(_) | :local(_) => true
+    :list(nodes) | :call(_, nodes) => every at, child in nodes {
+      accepts(child, values, first + slots_before(nodes, at))
+    }
+    :bind(_, inner) => accepts(inner, values, first)
   }
 }
 
@@ -144,43 +199,8 @@ pub spec fn structural_at(expr: Expr, path: [Size], marks: [Mark]) -> Expr? {
 
 // Whether the shape has all of the expression's structural positions, as they're written, and
 // knows each name that they use.
-pub spec fn Shape.keeps(self, expr: Expr, marks: [Mark]) -> Bool { node_keeps(@root, expr, marks) }
-
-spec fn node_keeps(node: Node, expr: Expr, marks: [Mark]) -> Bool {
-  match node {
-    :slot(_) => is_constant(expr)
-    :structural(_, _) => false  // Only a marked argument may be one.
-    :name(_) | :local(_) => expr is :name(_)
-    :list(nodes) => {
-      expr is :list(items)
-        and items.size == nodes.size
-        and every at, child in nodes { node_keeps(child, items[at], marks) }
-    }
-    :call(operator, nodes) => {
-      expr is :call(called, arguments)
-        and called == operator
-        and arguments.size == nodes.size
-        and every at, child in nodes {
-          if is_marked(operator, at, marks) {
-            child is :structural(kept, used)
-              and kept == arguments[at]
-              and lists_free_names(used, kept)
-          } else {
-            node_keeps(child, arguments[at], marks)
-          }
-        }
-    }
-    :bind(_, inner) => expr is :bind(_, body) and node_keeps(inner, body, marks)
-  }
-}
-
-// What `node_keeps` asks of one argument of `operator`, or of one item of a list.
-spec fn child_keeps(node: Node, expr: Expr, operator: Str?, at: Int, marks: [Mark]) -> Bool {
-  if operator is some(called) and is_marked(called, at, marks) {
-    node is :structural(kept, used) and kept == expr and lists_free_names(used, kept)
-  } else {
-    node_keeps(node, expr, marks)
-  }
+pub spec fn Shape.keeps(self, expr: Expr, marks: [Mark]) -> Bool {
+  follows_marks(@root, marks) and has_shape(@root, expr, [])
 }
 
 // Whether each constant has its slot's type, and slots that share a parameter have the same type.
@@ -239,19 +259,29 @@ spec fn FillError.faults_name(self, locals: [Text]) -> Bool {
   self is :structural_name(_) or (self is :captured(local) and locals.has(local))
 }
 
-// Whether a node that's inside `depth` binds only uses slots, names and binds that exist.
-spec fn stays_in_range(node: Node, depth: Int, slot_count: Int, name_count: Int) -> Bool {
+// Whether a node that's inside `depth` binds only uses names and binds that exist.
+spec fn stays_in_range(node: Node, depth: Int, name_count: Int) -> Bool {
   match node {
-    :slot(slot) => slot < slot_count
+    :slot(_) | :name(_) => true
     :structural(_, used) => every reference in used {
       if reference.level is some(level) { level < depth }
     }
-    :name(_) => true
     :local(level) => level < depth
     :list(nodes) | :call(_, nodes) => every child in nodes {
-      stays_in_range(child, depth, slot_count, name_count)
+      stays_in_range(child, depth, name_count)
     }
-    :bind(index, inner) =>
-      index < name_count and stays_in_range(inner, depth + 1, slot_count, name_count)
+    :bind(index, inner) => index < name_count and stays_in_range(inner, depth + 1, name_count)
+  }
+}
+
+// Whether there's something to print in each of the node's slots, from `first` on.
+spec fn Filling.suits(self, node: Node, first: Int) -> Bool {
+  match self {
+    :own_types => true
+    :sources(sources, types) => 0 <= first
+      and first + slots_in(node) <= sources.size
+      and every source in sources {
+        if source is :parameter(parameter) { parameter < types.size }
+      }
   }
 }

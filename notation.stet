@@ -41,43 +41,53 @@ SlotType is Shown {
 }
 
 Shape is Shown {
-  fn text(self) -> Text {
-    @text_with(List.filled_by(@slots.size, slot => "${slot}:{@slots[slot]}"))
-  }
+  fn text(self) -> Text { @text_with(:own_types) }
 }
 
 Template is Shown {
   fn text(self) -> Text {
     types = @parameters()
-    @shape.text_with(@pattern.sources.map(source => match source {
-      :constant(value) => "{value}"
-      :parameter(parameter) => "${parameter}:{types[parameter]}"
-    }))
+    @shape.text_with(:sources(@pattern.sources, types))
   }
 }
 
-fn Shape.text_with(self, take slots: List<Text>) -> Text {
-  proved require slots.size == @slots.size
+// What to print in a node's slots.
+type Filling =
+  | own_types
+  | sources([Source], [SlotType])  // The types are those of the parameters.
 
-  var printer = Printer { slots }
-  printer.write(@root)
+fn Shape.text_with(self, filling: Filling) -> Text {
+  proved require filling.suits(@root, 0)
+
+  var printer = Printer {}, next = 0
+  printer.write(@root, filling, edit next)
   printer.out
 }
 
-// `slots` has the text to print for each slot, and `scope` has the number of each bind around the
-// node that's being printed.
-type Printer { slots: List<Text>, scope: List<Size> = [], out: Text = "" }
+// `scope` has the number of each bind around the node that's being printed.
+type Printer { scope: List<Size> = [], out: Text = "" }
 
 spec fn Printer.can_write(self, node: Node) -> Bool {
-  any name_count: Size { stays_in_range(node, @scope.size, @slots.size, name_count) }
+  any name_count: Size { stays_in_range(node, @scope.size, name_count) }
 }
 
-fn Printer.write(edit self, node: Node) {
-  proved require @can_write(node)
-  claim @scope == old @scope and @slots == old @slots
+// `next` is the number of the node's first slot.
+fn Printer.write(edit self, node: Node, filling: Filling, edit next: Int) {
+  proved require @can_write(node), filling.suits(node, next)
+  claim @scope == old @scope and next == old next + slots_in(node)
 
   match node {
-    :slot(slot) => @out.add(@slots[slot])
+    :slot(own) => {
+      match filling {
+        :own_types => @out.add("${next}:{own}")
+        :sources(sources, types) => match sources[next] {
+          :constant(value) => write_expr(value, edit @out)
+          :parameter(parameter) => @out.add("${parameter}:{types[parameter]}")
+        }
+      }
+
+      next += 1
+    }
     :structural(expr, used) => {
       @out.add("\{{expr}")
       for reference in used {
@@ -91,30 +101,31 @@ fn Printer.write(edit self, node: Node) {
     :local(level) => @out.add("#{@scope[level]}")
     :list(items) => {
       @out.add("[")
-      @write_each(items)
+      @write_each(items, filling, edit next)
       @out.add("]")
     }
     :call(operator, arguments) => {
       @out.add("{name_text(operator)}(")
-      @write_each(arguments)
+      @write_each(arguments, filling, edit next)
       @out.add(")")
     }
     :bind(index, body) => {
       @out.add("#{index} => ")
       @scope.push(index)
-      @write(body)
+      @write(body, filling, edit next)
       _ = @scope.pop()
     }
   }
 }
 
-fn Printer.write_each(edit self, nodes: [Node]) {
+fn Printer.write_each(edit self, nodes: [Node], filling: Filling, edit next: Int) {
   proved require every node in nodes { @can_write(node) }
-  claim @scope == old @scope and @slots == old @slots
+  proved require every at, node in nodes { filling.suits(node, next + slots_before(nodes, at)) }
+  claim @scope == old @scope and next == old next + slots_before(nodes, nodes.size)
 
   for at, node in nodes {
     if at > 0 { @out.add(", ") }
-    @write(node)
+    @write(node, filling, edit next)
   }
 }
 

@@ -5,7 +5,8 @@ part of shapes
 // What's left of an expression without its literals and local names. Shapes can be compared, and be
 // a Map's keys.
 pub type Shape { root: Node, pub readonly slots: List<SlotType>, pub readonly name_count: Size }
-  claim stays_in_range(@root, 0, @slots.size, @name_count)
+  claim stays_in_range(@root, 0, @name_count)
+  claim @slots.size == slots_in(@root) and has_slots(@root, @slots, 0)
 
 Shape is Equal
 
@@ -18,8 +19,10 @@ pub data Bindings { values: List<Expr> = [], names: List<Text> = [] }
 
 pub data Extracted { shape: Shape, bindings: Bindings }
 
+// Slots aren't numbered, so that two parts of an expression can be compared by their nodes. They
+// take their values in turn, from left to right.
 type Node =
-  | slot(Size)                         // This is a position in `Bindings.values`.
+  | slot(SlotType)
   | structural(Expr, List<Reference>)  // The references are those of its free names.
   | name(Text)                         // This is never local.
   | local(Level)
@@ -39,9 +42,32 @@ pub fn extract(expr: Expr, marks: [Mark] = []) -> Extracted {
 
   var bindings = Bindings {}, scope = Scope()
   root = lift(expr, marks, edit scope, edit bindings)
-  proof spelled_in_range(root, expr, [], bindings)
-  slots = bindings.values.map(value => slot_type(value) else panic("only constants are lifted"))
+  proof spelled_in_range(root, expr, [], bindings.values, 0, bindings.names)
+  slots = slot_types(root)
+  proof accepted_values_are_typed(root, slots, bindings.values)
   Extracted { shape: Shape { root, slots, name_count: bindings.names.size }, bindings }
+}
+
+fn slot_types(node: Node) -> List<SlotType> {
+  claim result.size == slots_in(node) and has_slots(node, result, 0)
+
+  var types = List<SlotType>()
+  add_slot_types(node, edit types)
+  types
+}
+
+fn add_slot_types(node: Node, edit types: List<SlotType>) {
+  claim (old types).is_prefix_of(types) and types.size == old types.size + slots_in(node)
+  claim every longer: List<SlotType> {
+    if types.is_prefix_of(longer) { has_slots(node, longer, old types.size) }
+  }
+
+  match node {
+    :slot(slot) => types.push(slot)
+    :structural(_, _) | :name(_) | :local(_) => {}
+    :list(nodes) | :call(_, nodes) => for child in nodes { add_slot_types(child, edit types) }
+    :bind(_, inner) => add_slot_types(inner, edit types)
+  }
 }
 
 // Returns the type of slot that can hold `expr`, or none if it isn't a literal or a literal list.
@@ -54,6 +80,14 @@ pub fn slot_type(expr: Expr) -> SlotType? {
     :list(items) => if items.all(item => slot_type(item) is not none) { :list } else { none }
     :name(_) | :call(_, _) | :bind(_, _) => none
   }
+}
+
+// The same, without going through a list that's known to be literal.
+fn constant_type(value: Expr) -> SlotType {
+  proved require is_constant(value)
+  claim has_type(value, result)
+
+  if value is :literal(literal) { literal.slot_type() } else { :list }
 }
 
 fn Literal.slot_type(self) -> SlotType {
@@ -69,17 +103,13 @@ fn Literal.slot_type(self) -> SlotType {
 
 fn lift(expr: Expr, marks: [Mark], edit scope: Scope, edit lifted: Bindings) -> Node {
   claim scope.names == old scope.names
-  claim if every value in old lifted.values { is_constant(value) } {
-    every value in lifted.values { is_constant(value) }
-  }
-
   claim (old lifted.values).is_prefix_of(lifted.values)
     and (old lifted.names).is_prefix_of(lifted.names)
-  claim node_spells(result, expr, scope.names, lifted.values, lifted.names)
-  claim node_keeps(result, expr, marks)
+  claim has_shape(result, expr, scope.names)
+  claim holds(result, expr, lifted.values, old lifted.values.size, lifted.names)
   claim follows_marks(result, marks)
   claim (result is :slot(_)) == is_constant(expr)
-  claim is_numbered(result, old lifted.values.size, old lifted.names.size)
+  claim is_numbered(result, old lifted.names.size)
   claim lifted.values.size == old lifted.values.size + slots_in(result)
   claim lifted.names.size == old lifted.names.size + binds_in(result)
 
@@ -122,10 +152,6 @@ fn lift_each(
   edit lifted: Bindings,
 ) -> List<Node> {
   claim scope.names == old scope.names
-  claim if every value in old lifted.values { is_constant(value) } {
-    every value in lifted.values { is_constant(value) }
-  }
-
   claim (old lifted.values).is_prefix_of(lifted.values)
     and (old lifted.names).is_prefix_of(lifted.names)
   claim result.size == exprs.size
@@ -135,36 +161,25 @@ fn lift_each(
   }
 
   claim every at, node in result {
-    is_numbered(
-      node,
-      old lifted.values.size + slots_before(result, at),
-      old lifted.names.size + binds_before(result, at),
-    )
+    is_numbered(node, old lifted.names.size + binds_before(result, at))
   }
 
   claim lifted.values.size == old lifted.values.size + result.sum(node => slots_in(node))
   claim lifted.names.size == old lifted.names.size + result.sum(node => binds_in(node))
-  claim every at, node in result { child_keeps(node, exprs[at], operator, at, marks) }
-  claim every at, node in result {
-    node_spells(node, exprs[at], scope.names, lifted.values, lifted.names)
-  }
+  claim every at, node in result { has_shape(node, exprs[at], scope.names) }
+  claim each_holds(result, exprs, lifted.values, old lifted.values.size, lifted.names)
 
   var nodes = List<Node>()
   for at, expr in exprs {
     invariant nodes.size == at and scope.names == old scope.names
-    invariant every done, node in nodes {
-      node_spells(node, exprs[done], scope.names, lifted.values, lifted.names)
-    }
+    invariant every done, node in nodes { has_shape(node, exprs[done], scope.names) }
+    invariant each_holds(nodes, exprs, lifted.values, old lifted.values.size, lifted.names)
 
     // The prover can find these, but only after a long search.
     invariant lifted.values.size == old lifted.values.size + slots_before(nodes, at)
     invariant lifted.names.size == old lifted.names.size + binds_before(nodes, at)
     invariant every done, node in nodes {
-      is_numbered(
-        node,
-        old lifted.values.size + slots_before(nodes, done),
-        old lifted.names.size + binds_before(nodes, done),
-      )
+      is_numbered(node, old lifted.names.size + binds_before(nodes, done))
     }
 
     if operator is some(called) and is_structural(called, at, marks) {
@@ -172,12 +187,7 @@ fn lift_each(
     } else {
       spec before = lifted
       node = lift(expr, marks, edit scope, edit lifted)
-      prove every done, earlier in nodes {
-        node_spells(earlier, exprs[done], scope.names, lifted.values, lifted.names)
-      } by {
-        still_spells(earlier, exprs[done], scope.names, before, lifted)
-      }
-
+      proof each_still_holds(nodes, exprs, old lifted.values.size, before, lifted)
       nodes.push(node)
     }
   }
@@ -195,7 +205,9 @@ fn references(expr: Expr, scope: Scope) -> List<Reference> {
 }
 
 fn lift_value(take value: Expr, edit lifted: Bindings) -> Node {
-  slot = lifted.values.size
+  proved require is_constant(value)
+
+  slot = constant_type(value)
   lifted.values.push(value)
   :slot(slot)
 }

@@ -12,5 +12,5 @@ part expr, marks, shape, fill, workload, template, notation
 part meaning, alike, truth, standard, lemmas, sharing
 
 import json
-import ./pattern { Pattern, are_always_equal, are_slots_in_order, never_varies }
+import ./pattern { Pattern, Source, are_always_equal, are_slots_in_order, never_varies }
 import ./scope { Level, Scope, refers_to }

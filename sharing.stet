@@ -2,26 +2,21 @@
 
 part of shapes
 
-// Part of an expression, with the names of the binds around it and what was lifted from the whole.
-spec data Place { expr: Expr, scope: List<Text>, slots: List<SlotType>, bindings: Bindings }
+// Part of an expression, with the names of the binds around it.
+spec data Place { expr: Expr, scope: List<Text> }
 
-spec fn top(expr: Expr, extracted: Extracted) -> Place {
-  Place { expr, scope: [], slots: extracted.shape.slots, bindings: extracted.bindings }
-}
+spec fn top(expr: Expr) -> Place { Place { expr, scope: [] } }
 
 // Steps into an item, an argument or a bind's body.
 spec fn Place.child(self, at: Int) -> Place {
   match @expr {
     :list(exprs) | :call(_, exprs) if 0 <= at < exprs.size => Place { ..self, expr: exprs[at] }
-    :bind(local, body) => Place { ..self, expr: body, scope: @scope + [local] }
+    :bind(local, body) => Place { expr: body, scope: @scope + [local] }
     else => self
   }
 }
 
-spec fn Place.fills(self, node: Node) -> Bool {
-  have_types(@bindings.values, @slots)
-    and node_spells(node, @expr, @scope, @bindings.values, @bindings.names)
-}
+spec fn Place.fills(self, node: Node) -> Bool { has_shape(node, @expr, @scope) }
 
 spec fn Place.is_like(self, other: Place, marks: [Mark]) -> Bool {
   alike_in(@expr, @scope, other.expr, other.scope, marks)
@@ -49,11 +44,11 @@ pub proof fn one_shape_means_alike(
   require of_a.is_from(a, marks), of_b.is_from(b, marks), of_a.shape == of_b.shape
   claim are_alike(a, b, marks)
 
-  one_node_means_alike(of_a.shape.root, top(a, of_a), top(b, of_b), marks)
+  one_node_means_alike(of_a.shape.root, top(a), top(b), marks)
 }
 
 proof fn one_node_means_alike(node: Node, a: Place, b: Place, marks: [Mark]) {
-  require a.fills(node), b.fills(node), a.slots == b.slots, follows_marks(node, marks)
+  require a.fills(node), b.fills(node), follows_marks(node, marks)
   claim a.is_like(b, marks)
 
   only_slots_are_constant(node, a, marks)
@@ -84,9 +79,9 @@ pub proof fn alike_means_one_shape(
   require of_a.is_from(a, marks), of_b.is_from(b, marks), are_alike(a, b, marks)
   claim of_a.shape == of_b.shape
 
-  alike_means_one_node(of_a.shape.root, top(a, of_a), of_b.shape.root, top(b, of_b), marks, 0, 0)
+  alike_means_one_node(of_a.shape.root, top(a), of_b.shape.root, top(b), marks, 0)
   prove every slot, wanted in of_a.shape.slots { wanted == of_b.shape.slots[slot] } by {
-    alike_in_slot(of_a.shape.root, top(a, of_a), top(b, of_b), marks, 0, 0, slot)
+    same_type(of_a.shape.root, of_a.shape.slots, of_b.shape.slots, 0, slot)
   }
 }
 
@@ -96,11 +91,10 @@ proof fn alike_means_one_node(
   n: Node,
   b: Place,
   marks: [Mark],
-  first_slot: Int,
   first_bind: Int,
 ) {
-  require a.fills(m), follows_marks(m, marks), is_numbered(m, first_slot, first_bind)
-  require b.fills(n), follows_marks(n, marks), is_numbered(n, first_slot, first_bind)
+  require a.fills(m), follows_marks(m, marks), is_numbered(m, first_bind)
+  require b.fills(n), follows_marks(n, marks), is_numbered(n, first_bind)
   require a.is_like(b, marks)
   claim m == n
 
@@ -114,9 +108,8 @@ proof fn alike_means_one_node(
       if m is :call(operator, _) and is_marked(operator, at, marks) {
         kept_whole_alike(child, a.child(at), ns[at], b.child(at))
       } else {
-        next_slot = first_slot + slots_before(ms, at)
         next_bind = first_bind + binds_before(ms, at)
-        alike_means_one_node(child, a.child(at), ns[at], b.child(at), marks, next_slot, next_bind)
+        alike_means_one_node(child, a.child(at), ns[at], b.child(at), marks, next_bind)
       }
     }
 
@@ -124,7 +117,7 @@ proof fn alike_means_one_node(
   }
 
   if m is :bind(_, left) and n is :bind(_, right) {
-    alike_means_one_node(left, a.child(0), right, b.child(0), marks, first_slot, first_bind + 1)
+    alike_means_one_node(left, a.child(0), right, b.child(0), marks, first_bind + 1)
   }
 }
 
@@ -156,31 +149,17 @@ spec fn child_with_slot(nodes: [Node], slot: Int) -> Int {
   if slot >= slots_before(nodes, last) { last } else { child_with_slot(nodes[..last], slot) }
 }
 
-proof fn alike_in_slot(
-  node: Node,
-  a: Place,
-  b: Place,
-  marks: [Mark],
-  first_slot: Int,
-  first_bind: Int,
-  slot: Int,
-) {
-  require a.fills(node), b.fills(node), follows_marks(node, marks), a.is_like(b, marks)
-  require is_numbered(node, first_slot, first_bind),
-    first_slot <= slot < first_slot + slots_in(node)
-  claim 0 <= slot < a.slots.size and slot < b.slots.size and a.slots[slot] == b.slots[slot]
+proof fn same_type(node: Node, a: [SlotType], b: [SlotType], first: Int, slot: Int) {
+  require has_slots(node, a, first), has_slots(node, b, first)
+  require first <= slot < first + slots_in(node)
+  claim a.get(slot) == b.get(slot)
 
-  only_slots_are_constant(node, a, marks)
-  only_slots_are_constant(node, b, marks)
   match node {
     :list(nodes) | :call(_, nodes) => {
-      at = child_with_slot(nodes, slot - first_slot)
-      next_slot = first_slot + slots_before(nodes, at)
-      next_bind = first_bind + binds_before(nodes, at)
-      alike_in_slot(nodes[at], a.child(at), b.child(at), marks, next_slot, next_bind, slot)
+      at = child_with_slot(nodes, slot - first)
+      same_type(nodes[at], a, b, first + slots_before(nodes, at), slot)
     }
-    :bind(_, inner) =>
-      alike_in_slot(inner, a.child(0), b.child(0), marks, first_slot, first_bind + 1, slot)
+    :bind(_, inner) => same_type(inner, a, b, first, slot)
     else => {}
   }
 }
@@ -192,28 +171,35 @@ pub proof fn extracts_one_way(expr: Expr, one: Extracted, other: Extracted, mark
 
   one_shape_means_alike(expr, one, expr, one, marks)
   alike_means_one_shape(expr, one, expr, other, marks)
-  prove every slot, value in one.bindings.values { value == other.bindings.values[slot] } by {
-    same_value(one.shape.root, top(expr, one), top(expr, other), 0, 0, slot)
+  a = Held { values: one.bindings.values, names: one.bindings.names }
+  b = Held { values: other.bindings.values, names: other.bindings.names }
+  prove every slot, value in a.values { value == b.values[slot] } by {
+    same_value(one.shape.root, expr, a, b, 0, slot)
   }
 
-  prove every index, local in one.bindings.names { local == other.bindings.names[index] } by {
-    same_name(one.shape.root, top(expr, one), top(expr, other), 0, 0, index)
+  prove every index, local in a.names { local == b.names[index] } by {
+    same_name(one.shape.root, expr, a, b, 0, 0, index)
   }
 }
 
-proof fn same_value(node: Node, a: Place, b: Place, first_slot: Int, first_bind: Int, slot: Int) {
-  require a.fills(node), b.fills(node), a.expr == b.expr, is_numbered(node, first_slot, first_bind)
-  require first_slot <= slot < first_slot + slots_in(node)
-  claim a.bindings.values.get(slot) == b.bindings.values.get(slot)
+// The values and names that an expression might hold.
+spec data Held { values: List<Expr>, names: List<Text> }
 
-  match node {
-    :list(nodes) | :call(_, nodes) => {
-      at = child_with_slot(nodes, slot - first_slot)
-      next_slot = first_slot + slots_before(nodes, at)
-      next_bind = first_bind + binds_before(nodes, at)
-      same_value(nodes[at], a.child(at), b.child(at), next_slot, next_bind, slot)
+spec fn Held.are_in(self, node: Node, expr: Expr, first: Int) -> Bool {
+  holds(node, expr, @values, first, @names)
+}
+
+proof fn same_value(node: Node, expr: Expr, a: Held, b: Held, first: Int, slot: Int) {
+  require a.are_in(node, expr, first), b.are_in(node, expr, first)
+  require first <= slot < first + slots_in(node)
+  claim a.values.get(slot) == b.values.get(slot)
+
+  match (node, expr) {
+    (:list(nodes) | :call(_, nodes), :list(exprs) | :call(_, exprs)) => {
+      at = child_with_slot(nodes, slot - first)
+      same_value(nodes[at], exprs[at], a, b, first + slots_before(nodes, at), slot)
     }
-    :bind(_, inner) => same_value(inner, a.child(0), b.child(0), first_slot, first_bind + 1, slot)
+    (:bind(_, inner), :bind(_, body)) => same_value(inner, body, a, b, first, slot)
     else => {}
   }
 }
@@ -228,20 +214,28 @@ spec fn child_with_bind(nodes: [Node], index: Int) -> Int {
   if index >= binds_before(nodes, last) { last } else { child_with_bind(nodes[..last], index) }
 }
 
-proof fn same_name(node: Node, a: Place, b: Place, first_slot: Int, first_bind: Int, index: Int) {
-  require a.fills(node), b.fills(node), a.expr == b.expr, is_numbered(node, first_slot, first_bind)
-  require first_bind <= index < first_bind + binds_in(node)
-  claim a.bindings.names.get(index) == b.bindings.names.get(index)
+proof fn same_name(
+  node: Node,
+  expr: Expr,
+  a: Held,
+  b: Held,
+  first_slot: Int,
+  first_bind: Int,
+  index: Int,
+) {
+  require a.are_in(node, expr, first_slot), b.are_in(node, expr, first_slot)
+  require is_numbered(node, first_bind), first_bind <= index < first_bind + binds_in(node)
+  claim a.names.get(index) == b.names.get(index)
 
-  match node {
-    :list(nodes) | :call(_, nodes) => {
+  match (node, expr) {
+    (:list(nodes) | :call(_, nodes), :list(exprs) | :call(_, exprs)) => {
       at = child_with_bind(nodes, index - first_bind)
       next_slot = first_slot + slots_before(nodes, at)
       next_bind = first_bind + binds_before(nodes, at)
-      same_name(nodes[at], a.child(at), b.child(at), next_slot, next_bind, index)
+      same_name(nodes[at], exprs[at], a, b, next_slot, next_bind, index)
     }
-    :bind(_, inner) if index > first_bind =>
-      same_name(inner, a.child(0), b.child(0), first_slot, first_bind + 1, index)
+    (:bind(_, inner), :bind(_, body)) if index > first_bind =>
+      same_name(inner, body, a, b, first_slot, first_bind + 1, index)
     else => {}
   }
 }

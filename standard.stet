@@ -9,10 +9,7 @@ pub spec fn Extracted.is_from(self, expr: Expr, marks: [Mark]) -> Bool {
 }
 
 pub spec fn Shape.is_standard(self, marks: [Mark]) -> Bool {
-  follows_marks(@root, marks)
-    and is_numbered(@root, 0, 0)
-    and slots_in(@root) == @slots.size
-    and binds_in(@root) == @name_count
+  follows_marks(@root, marks) and is_numbered(@root, 0) and binds_in(@root) == @name_count
 }
 
 // Whether just the marked arguments are structural, and every list of constants has been folded.
@@ -46,15 +43,14 @@ spec fn is_kept_whole(node: Node) -> Bool {
   node is :structural(kept, used) and lists_free_names(used, kept)
 }
 
-// Whether slots and binds are each numbered from left to right, starting with these numbers.
-spec fn is_numbered(node: Node, first_slot: Int, first_bind: Int) -> Bool {
+// Whether binds are numbered from left to right, starting with this number.
+spec fn is_numbered(node: Node, first: Int) -> Bool {
   match node {
-    :slot(slot) => slot == first_slot
-    :structural(_, _) | :name(_) | :local(_) => true
+    :slot(_) | :structural(_, _) | :name(_) | :local(_) => true
     :list(nodes) | :call(_, nodes) => every at, child in nodes {
-      is_numbered(child, first_slot + slots_before(nodes, at), first_bind + binds_before(nodes, at))
+      is_numbered(child, first + binds_before(nodes, at))
     }
-    :bind(index, inner) => index == first_bind and is_numbered(inner, first_slot, first_bind + 1)
+    :bind(index, inner) => index == first and is_numbered(inner, first + 1)
   }
 }
 

@@ -4,18 +4,30 @@
 part of shapes
 
 // Whether two expressions differ only in the values of their literals, the contents of their
-// literal lists and the spelling of their local names, and not at all at a structural position.
-pub spec fn are_alike(a: Expr, b: Expr, marks: [Mark]) -> Bool { alike_in(a, [], b, [], marks) }
+// literal lists, the spelling of their local names and the types of their `any` values, and not at
+// all at a structural position.
+pub spec fn are_alike(a: Expr, b: Expr, marks: [Mark]) -> Bool {
+  alike_in(a, [], b, [], marks, false)
+}
 
-spec fn alike_in(a: Expr, a_scope: [Text], b: Expr, b_scope: [Text], marks: [Mark]) -> Bool {
-  if is_constant(a) or is_constant(b) { return have_same_type(a, b) }
+spec fn alike_in(
+  a: Expr,
+  a_scope: [Text],
+  b: Expr,
+  b_scope: [Text],
+  marks: [Mark],
+  is_any: Bool,
+) -> Bool {
+  if is_constant(a) or is_constant(b) {
+    return if is_any { is_constant(a) and is_constant(b) } else { have_same_type(a, b) }
+  }
 
   match a {
     :literal(_) => false
     :name(x) => b is :name(y) and mean_the_same(x, a_scope, y, b_scope)
     :list(xs) => b is :list(ys)
       and xs.size == ys.size
-      and every at, x in xs { alike_in(x, a_scope, ys[at], b_scope, marks) }
+      and every at, x in xs { alike_in(x, a_scope, ys[at], b_scope, marks, is_any) }
     :call(operator, xs) => b is :call(called, ys)
       and called == operator
       and xs.size == ys.size
@@ -23,11 +35,11 @@ spec fn alike_in(a: Expr, a_scope: [Text], b: Expr, b_scope: [Text], marks: [Mar
         if is_marked(operator, at, marks) {
           x == ys[at] and means_the_same_in(x, a_scope, b_scope)
         } else {
-          alike_in(x, a_scope, ys[at], b_scope, marks)
+          alike_in(x, a_scope, ys[at], b_scope, marks, is_any or is_marked_any(operator, at, marks))
         }
       }
     :bind(x, left) =>
-      b is :bind(y, right) and alike_in(left, a_scope + [x], right, b_scope + [y], marks)
+      b is :bind(y, right) and alike_in(left, a_scope + [x], right, b_scope + [y], marks, is_any)
   }
 }
 

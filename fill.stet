@@ -58,7 +58,16 @@ fn check_values(values: [Expr], types: [SlotType]) fails FillError {
   }
 
   for at, value in values {
-    if slot_type(value) != types[at] { fail :wrong_type(at, types[at]) }
+    if not types[at].takes(value) { fail :wrong_type(at, types[at]) }
+  }
+}
+
+fn SlotType.takes(self, value: Expr) -> Bool {
+  claim result == has_type(value, self)
+
+  match self {
+    :any => slot_type(value) is not none
+    else => slot_type(value) == self
   }
 }
 

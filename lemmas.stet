@@ -152,11 +152,11 @@ pub proof fn kept_alike(shape: Shape, a: Expr, b: Expr, path: [Size], marks: [Ma
   require shape.keeps(a, marks), shape.keeps(b, marks)
   claim structural_at(a, path, marks) == structural_at(b, path, marks)
 
-  node_kept_alike(shape.root, top(a), top(b), path, marks)
+  node_kept_alike(shape.root, top(a, marks), top(b, marks), path, marks)
 }
 
 proof fn node_kept_alike(node: Node, a: Place, b: Place, path: [Size], marks: [Mark]) {
-  require a.fills(node), b.fills(node), follows_marks(node, marks)
+  require a.fills(node), b.fills(node), a.stands_as(b), a.marks == marks
   claim structural_at(a.expr, path, marks) == structural_at(b.expr, path, marks)
   decreases path.size
 

@@ -1,18 +1,38 @@
-// How callers say which positions are structural.
+// How callers say which positions are structural, or may hold a value of any type.
 
 part of shapes
 
 // Names an operator, and some of its arguments, counting from 0. To mark just one place in one
 // expression, wrap it in an operator of your own, and mark that operator's argument.
+// Each `_from` covers that argument and all those after it.
 pub type Mark =
+  // Structural: the argument stays in the shape as it's written, whatever other marks say. A local
+  // name there keeps its spelling, but the value that's bound to it can still vary.
   | argument(Text, Size)
-  | arguments_from(Text, Size)  // This argument, and all those after it.
+  | arguments_from(Text, Size)
+  // Every slot for a literal or a literal list in the argument, however deep, has the type `any`.
+  | any_type(Text, Size)
+  | any_type_from(Text, Size)
 
-fn is_structural(operator: Str, at: Size, marks: [Mark]) -> Bool {
-  claim result == is_marked(operator, at, marks)
+// What the marks say of one argument.
+type Marking { is_structural: Bool = false, is_any: Bool = false }
 
-  marks.any(mark => match mark {
-    :argument(marked, position) => marked == operator and at == position
-    :arguments_from(marked, first) => marked == operator and at >= first
-  })
+fn marking_of(operator: Str, at: Size, marks: [Mark]) -> Marking {
+  claim result.is_structural == is_marked(operator, at, marks)
+  claim result.is_any == is_marked_any(operator, at, marks)
+
+  var marking = Marking {}
+  for mark in marks {
+    match mark {
+      :argument(marked, position) if at == position and marked == operator =>
+        marking.is_structural = true
+      :arguments_from(marked, first) if at >= first and marked == operator =>
+        marking.is_structural = true
+      :any_type(marked, position) if at == position and marked == operator => marking.is_any = true
+      :any_type_from(marked, first) if at >= first and marked == operator => marking.is_any = true
+      else => {}
+    }
+  }
+
+  marking
 }

@@ -20,8 +20,12 @@ pub spec fn has_type(value: Expr, slot: SlotType) -> Bool {
     :text => value is :literal(:text(_))
     :custom(wanted) => value is :literal(:custom(type_name, _)) and type_name == wanted
     :list => value is :list(_) and is_constant(value)
+    :any => is_constant(value)
   }
 }
+
+// Whether it's a type that a slot can have without a mark. Each constant has just one of those.
+pub spec fn is_plain(slot: SlotType) -> Bool { slot is not :any }
 
 pub spec fn have_types(values: [Expr], slots: [SlotType]) -> Bool {
   values.size == slots.size and every at, value in values { has_type(value, slots[at]) }
@@ -170,10 +174,18 @@ spec fn accepts(node: Node, values: [Expr], first: Int) -> Bool {
   }
 }
 
+// Whether the argument is marked as structural.
 pub spec fn is_marked(operator: Str, at: Int, marks: [Mark]) -> Bool {
   any mark in marks {
     (mark is :argument(marked, position) and marked == operator and position == at)
       or (mark is :arguments_from(marked, first) and marked == operator and first <= at)
+  }
+}
+
+pub spec fn is_marked_any(operator: Str, at: Int, marks: [Mark]) -> Bool {
+  any mark in marks {
+    (mark is :any_type(marked, position) and marked == operator and position == at)
+      or (mark is :any_type_from(marked, first) and marked == operator and first <= at)
   }
 }
 
@@ -200,15 +212,21 @@ pub spec fn structural_at(expr: Expr, path: [Size], marks: [Mark]) -> Expr? {
 // Whether the shape has all of the expression's structural positions, as they're written, and
 // knows each name that they use.
 pub spec fn Shape.keeps(self, expr: Expr, marks: [Mark]) -> Bool {
-  follows_marks(@root, marks) and has_shape(@root, expr, [])
+  follows_marks(@root, marks, false) and has_shape(@root, expr, [])
 }
 
-// Whether each constant has its slot's type, and slots that share a parameter have the same type.
+// Whether some values follow the pattern and have the slots' types. So each constant has its slot's
+// type, and slots that share a parameter have a value in common.
 spec fn keeps_types(pattern: Pattern, slots: [SlotType]) -> Bool {
-  pattern.sources.size == slots.size and every slot, source in pattern.sources {
-    match source {
-      :constant(value) => has_type(value, slots[slot])
-      :parameter(parameter) => slots[slot] == slots[pattern.first_slots[parameter]]
+  pattern.sources.size == slots.size
+    and any row: List<Expr> { pattern.admits(row) and have_types(row, slots) }
+}
+
+// Whether every slot that has this parameter, up to `end`, takes the value.
+spec fn Template.all_take(self, value: Expr, parameter: Size, end: Int) -> Bool {
+  every slot, wanted in @shape.slots {
+    if slot < end and @pattern.sources.get(slot) is some(:parameter(used)) and used == parameter {
+      has_type(value, wanted)
     }
   }
 }

@@ -36,6 +36,7 @@ SlotType is Shown {
       :text => "text"
       :custom(type_name) => json.quote(type_name)
       :list => "list"
+      :any => "any"
     }
   }
 }

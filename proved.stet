@@ -29,7 +29,8 @@ pub fn share_a_shape(a: Expr, b: Expr, marks: [Mark], path: [Size]) -> Bool {
 }
 
 // Expressions share a shape exactly when they differ only in the values of their literals, the
-// contents of their literal lists and the spelling of their local names.
+// contents of their literal lists, the spelling of their local names and the types of their `any`
+// values.
 pub fn have_one_shape(a: Expr, b: Expr, marks: [Mark]) -> Bool {
   claim result == are_alike(a, b, marks)
 

@@ -10,8 +10,15 @@ pub type Shape { root: Node, pub readonly slots: List<SlotType>, pub readonly na
 
 Shape is Equal
 
-// A `list` slot holds a list of any length, whose items are literals of any type or such lists.
-pub type SlotType = null | bool | int | float | text | custom(Text) | list
+pub type SlotType =
+  | null
+  | bool
+  | int
+  | float
+  | text
+  | custom(Text)
+  | list  // A list of any length, whose items are literals of any type or such lists.
+  | any   // Any literal, or any such list.
 
 // What sets an expression apart from others of its shape. Each value is a literal or a literal
 // list, and there's a name for each `bind`. Both are in the order that they appear, left to right.
@@ -33,7 +40,8 @@ type Node =
 // A use of a name, and the bind that it refers to, if it's local.
 data Reference { spelling: Text, level: Level? }
 
-// Whatever is at a position that one of `marks` names stays in the shape, exactly as it's written.
+// Whatever is at a position that `marks` call structural stays in the shape, exactly as it's
+// written.
 pub fn extract(expr: Expr, marks: [Mark] = []) -> Extracted {
   claim result.shape.spells(expr, result.bindings.values, result.bindings.names)
   claim result.shape.keeps(expr, marks)
@@ -41,7 +49,7 @@ pub fn extract(expr: Expr, marks: [Mark] = []) -> Extracted {
   claim never panics except ["deep recursion"]
 
   var bindings = Bindings {}, scope = Scope()
-  root = lift(expr, marks, edit scope, edit bindings)
+  root = lift(expr, false, marks, edit scope, edit bindings)
   proof spelled_in_range(root, expr, [], bindings.values, 0, bindings.names)
   slots = slot_types(root)
   proof accepted_values_are_typed(root, slots, bindings.values)
@@ -70,10 +78,11 @@ fn add_slot_types(node: Node, edit types: List<SlotType>) {
   }
 }
 
-// Returns the type of slot that can hold `expr`, or none if it isn't a literal or a literal list.
+// Returns the type of slot that `expr` gets where there are no marks, or none if it isn't a literal
+// or a literal list.
 pub fn slot_type(expr: Expr) -> SlotType? {
   claim (result is not none) == is_constant(expr)
-  claim if result is some(slot) { has_type(expr, slot) }
+  claim if result is some(slot) { has_type(expr, slot) and is_plain(slot) }
 
   match expr {
     :literal(literal) => literal.slot_type()
@@ -85,7 +94,7 @@ pub fn slot_type(expr: Expr) -> SlotType? {
 // The same, without going through a list that's known to be literal.
 fn constant_type(value: Expr) -> SlotType {
   proved require is_constant(value)
-  claim has_type(value, result)
+  claim has_type(value, result) and is_plain(result)
 
   if value is :literal(literal) { literal.slot_type() } else { :list }
 }
@@ -101,13 +110,14 @@ fn Literal.slot_type(self) -> SlotType {
   }
 }
 
-fn lift(expr: Expr, marks: [Mark], edit scope: Scope, edit lifted: Bindings) -> Node {
+// `is_any` says whether `expr` is in an argument that's marked as of any type.
+fn lift(expr: Expr, is_any: Bool, marks: [Mark], edit scope: Scope, edit lifted: Bindings) -> Node {
   claim scope.names == old scope.names
   claim (old lifted.values).is_prefix_of(lifted.values)
     and (old lifted.names).is_prefix_of(lifted.names)
   claim has_shape(result, expr, scope.names)
   claim holds(result, expr, lifted.values, old lifted.values.size, lifted.names)
-  claim follows_marks(result, marks)
+  claim follows_marks(result, marks, is_any)
   claim (result is :slot(_)) == is_constant(expr)
   claim is_numbered(result, old lifted.names.size)
   claim lifted.values.size == old lifted.values.size + slots_in(result)
@@ -118,25 +128,25 @@ fn lift(expr: Expr, marks: [Mark], edit scope: Scope, edit lifted: Bindings) -> 
       // Fold the items after they're lifted. To ask first whether they're all constants would go
       // through nested lists again at every level.
       first = lifted.values.size
-      nodes = lift_each(items, none, marks, edit scope, edit lifted)
+      nodes = lift_each(items, none, is_any, marks, edit scope, edit lifted)
       if nodes.any(node => node is not :slot(_)) { return :list(nodes) }
       proof slots_count_one_each(nodes)
       prove lifted.values[first..] == items
-      lift_value(:list(lifted.values.split_off(first)), edit lifted)
+      lift_value(:list(lifted.values.split_off(first)), is_any, edit lifted)
     }
-    :literal(_) | :list(_) => lift_value(expr, edit lifted)
+    :literal(_) | :list(_) => lift_value(expr, is_any, edit lifted)
     :name(spelling) => if scope.resolve(spelling) is some(level) {
       :local(level)
     } else {
       :name(spelling)
     }
     :call(operator, arguments) =>
-      :call(operator, lift_each(arguments, operator, marks, edit scope, edit lifted))
+      :call(operator, lift_each(arguments, operator, is_any, marks, edit scope, edit lifted))
     :bind(local, body) => {
       index = lifted.names.size
       lifted.names.push(local)
       scope.enter(local)
-      node = lift(body, marks, edit scope, edit lifted)
+      node = lift(body, is_any, marks, edit scope, edit lifted)
       scope.leave()
       :bind(index, node)
     }
@@ -147,6 +157,7 @@ fn lift(expr: Expr, marks: [Mark], edit scope: Scope, edit lifted: Bindings) -> 
 fn lift_each(
   exprs: [Expr],
   operator: Str?,
+  is_any: Bool,
   marks: [Mark],
   edit scope: Scope,
   edit lifted: Bindings,
@@ -155,7 +166,7 @@ fn lift_each(
   claim (old lifted.values).is_prefix_of(lifted.values)
     and (old lifted.names).is_prefix_of(lifted.names)
   claim result.size == exprs.size
-  claim every at, node in result { child_follows_marks(node, operator, at, marks) }
+  claim every at, node in result { child_follows_marks(node, operator, at, marks, is_any) }
   claim if operator is none {
     every at, node in result { (node is :slot(_)) == is_constant(exprs[at]) }
   }
@@ -182,11 +193,12 @@ fn lift_each(
       is_numbered(node, old lifted.names.size + binds_before(nodes, done))
     }
 
-    if operator is some(called) and is_structural(called, at, marks) {
+    marking = if operator is some(called) { marking_of(called, at, marks) } else { Marking {} }
+    if marking.is_structural {
       nodes.push(:structural(expr, references(expr, scope)))
     } else {
       spec before = lifted
-      node = lift(expr, marks, edit scope, edit lifted)
+      node = lift(expr, is_any or marking.is_any, marks, edit scope, edit lifted)
       proof each_still_holds(nodes, exprs, old lifted.values.size, before, lifted)
       nodes.push(node)
     }
@@ -204,10 +216,10 @@ fn references(expr: Expr, scope: Scope) -> List<Reference> {
   free_names(expr).map(spelling => Reference { spelling, level: scope.resolve(spelling) })
 }
 
-fn lift_value(take value: Expr, edit lifted: Bindings) -> Node {
+fn lift_value(take value: Expr, is_any: Bool, edit lifted: Bindings) -> Node {
   proved require is_constant(value)
 
-  slot = constant_type(value)
+  slot: SlotType = if is_any { :any } else { constant_type(value) }
   lifted.values.push(value)
   :slot(slot)
 }

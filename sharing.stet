@@ -2,33 +2,44 @@
 
 part of shapes
 
-// Part of an expression, with the names of the binds around it.
-spec data Place { expr: Expr, scope: List<Text> }
+// Part of an expression, with the names of the binds around it and what the marks say of it.
+spec data Place { expr: Expr, scope: List<Text>, marks: List<Mark>, is_any: Bool }
 
-spec fn top(expr: Expr) -> Place { Place { expr, scope: [] } }
+spec fn top(expr: Expr, marks: [Mark]) -> Place { Place { expr, scope: [], marks, is_any: false } }
 
 // Steps into an item, an argument or a bind's body.
 spec fn Place.child(self, at: Int) -> Place {
   match @expr {
-    :list(exprs) | :call(_, exprs) if 0 <= at < exprs.size => Place { ..self, expr: exprs[at] }
-    :bind(local, body) => Place { expr: body, scope: @scope + [local] }
+    :list(items) if 0 <= at < items.size => Place { ..self, expr: items[at] }
+    :call(operator, arguments) if 0 <= at < arguments.size => {
+      Place { ..self, expr: arguments[at], is_any: @is_any or is_marked_any(operator, at, @marks) }
+    }
+    :bind(local, body) => Place { ..self, expr: body, scope: @scope + [local] }
     else => self
   }
 }
 
-spec fn Place.fills(self, node: Node) -> Bool { has_shape(node, @expr, @scope) }
-
-spec fn Place.is_like(self, other: Place, marks: [Mark]) -> Bool {
-  alike_in(@expr, @scope, other.expr, other.scope, marks)
+// Whether the marks say the same of both.
+spec fn Place.stands_as(self, other: Place) -> Bool {
+  @marks == other.marks and @is_any == other.is_any
 }
 
-proof fn only_slots_are_constant(node: Node, place: Place, marks: [Mark]) {
-  require place.fills(node), follows_marks(node, marks)
+// Whether the node is this place's shape, in the form that the marks ask for.
+spec fn Place.fills(self, node: Node) -> Bool {
+  has_shape(node, @expr, @scope) and follows_marks(node, @marks, @is_any)
+}
+
+spec fn Place.is_like(self, other: Place) -> Bool {
+  alike_in(@expr, @scope, other.expr, other.scope, @marks, @is_any)
+}
+
+proof fn only_slots_are_constant(node: Node, place: Place) {
+  require place.fills(node)
   claim is_constant(place.expr) == (node is :slot(_))
 
   if node is :list(nodes) and place.expr is :list(items) {
     prove every at, child in nodes { is_constant(items[at]) == (child is :slot(_)) } by {
-      only_slots_are_constant(child, place.child(at), marks)
+      only_slots_are_constant(child, place.child(at))
     }
   }
 }
@@ -44,26 +55,26 @@ pub proof fn one_shape_means_alike(
   require of_a.is_from(a, marks), of_b.is_from(b, marks), of_a.shape == of_b.shape
   claim are_alike(a, b, marks)
 
-  one_node_means_alike(of_a.shape.root, top(a), top(b), marks)
+  one_node_means_alike(of_a.shape.root, top(a, marks), top(b, marks))
 }
 
-proof fn one_node_means_alike(node: Node, a: Place, b: Place, marks: [Mark]) {
-  require a.fills(node), b.fills(node), follows_marks(node, marks)
-  claim a.is_like(b, marks)
+proof fn one_node_means_alike(node: Node, a: Place, b: Place) {
+  require a.fills(node), b.fills(node), a.stands_as(b)
+  claim a.is_like(b)
 
-  only_slots_are_constant(node, a, marks)
+  only_slots_are_constant(node, a)
 
   // The same holds for b, so either both are constants or neither is.
-  only_slots_are_constant(node, b, marks)
+  only_slots_are_constant(node, b)
   match node {
     :list(nodes) | :call(_, nodes) => {
       prove every at, child in nodes {
-        if follows_marks(child, marks) { a.child(at).is_like(b.child(at), marks) }
+        if child is not :structural(_, _) { a.child(at).is_like(b.child(at)) }
       } by {
-        one_node_means_alike(child, a.child(at), b.child(at), marks)
+        one_node_means_alike(child, a.child(at), b.child(at))
       }
     }
-    :bind(_, inner) => one_node_means_alike(inner, a.child(0), b.child(0), marks)
+    :bind(_, inner) => one_node_means_alike(inner, a.child(0), b.child(0))
     else => {}
   }
 }
@@ -79,37 +90,30 @@ pub proof fn alike_means_one_shape(
   require of_a.is_from(a, marks), of_b.is_from(b, marks), are_alike(a, b, marks)
   claim of_a.shape == of_b.shape
 
-  alike_means_one_node(of_a.shape.root, top(a), of_b.shape.root, top(b), marks, 0)
+  alike_means_one_node(of_a.shape.root, top(a, marks), of_b.shape.root, top(b, marks), 0)
   prove every slot, wanted in of_a.shape.slots { wanted == of_b.shape.slots[slot] } by {
     same_type(of_a.shape.root, of_a.shape.slots, of_b.shape.slots, 0, slot)
   }
 }
 
-proof fn alike_means_one_node(
-  m: Node,
-  a: Place,
-  n: Node,
-  b: Place,
-  marks: [Mark],
-  first_bind: Int,
-) {
-  require a.fills(m), follows_marks(m, marks), is_numbered(m, first_bind)
-  require b.fills(n), follows_marks(n, marks), is_numbered(n, first_bind)
-  require a.is_like(b, marks)
+proof fn alike_means_one_node(m: Node, a: Place, n: Node, b: Place, first_bind: Int) {
+  require a.fills(m), is_numbered(m, first_bind)
+  require b.fills(n), is_numbered(n, first_bind)
+  require a.stands_as(b), a.is_like(b)
   claim m == n
 
-  only_slots_are_constant(m, a, marks)
-  only_slots_are_constant(n, b, marks)
+  only_slots_are_constant(m, a)
+  only_slots_are_constant(n, b)
   if m is :list(ms) | :call(_, ms) and n is :list(ns) | :call(_, ns) {
     // Two children are numbered from the same place if those before them are the same.
     prove every at, child in ms {
       if ms[..at] == ns[..at] { child == ns[at] }
     } by {
-      if m is :call(operator, _) and is_marked(operator, at, marks) {
+      if m is :call(operator, _) and is_marked(operator, at, a.marks) {
         kept_whole_alike(child, a.child(at), ns[at], b.child(at))
       } else {
         next_bind = first_bind + binds_before(ms, at)
-        alike_means_one_node(child, a.child(at), ns[at], b.child(at), marks, next_bind)
+        alike_means_one_node(child, a.child(at), ns[at], b.child(at), next_bind)
       }
     }
 
@@ -117,7 +121,7 @@ proof fn alike_means_one_node(
   }
 
   if m is :bind(_, left) and n is :bind(_, right) {
-    alike_means_one_node(left, a.child(0), right, b.child(0), marks, first_bind + 1)
+    alike_means_one_node(left, a.child(0), right, b.child(0), first_bind + 1)
   }
 }
 
@@ -134,7 +138,8 @@ proof fn equal_in_turn(ms: [Node], ns: [Node]) {
 }
 
 proof fn kept_whole_alike(m: Node, a: Place, n: Node, b: Place) {
-  require a.fills(m), is_kept_whole(m), b.fills(n), is_kept_whole(n)
+  require has_shape(m, a.expr, a.scope), is_kept_whole(m)
+  require has_shape(n, b.expr, b.scope), is_kept_whole(n)
   require a.expr == b.expr, means_the_same_in(a.expr, a.scope, b.scope)
   claim m == n
 }

@@ -9,33 +9,42 @@ pub spec fn Extracted.is_from(self, expr: Expr, marks: [Mark]) -> Bool {
 }
 
 pub spec fn Shape.is_standard(self, marks: [Mark]) -> Bool {
-  follows_marks(@root, marks) and is_numbered(@root, 0) and binds_in(@root) == @name_count
+  follows_marks(@root, marks, false) and is_numbered(@root, 0) and binds_in(@root) == @name_count
 }
 
-// Whether just the marked arguments are structural, and every list of constants has been folded.
-spec fn follows_marks(node: Node, marks: [Mark]) -> Bool {
+// Whether just the marked arguments are structural, just the marked slots are of any type, and
+// every list of constants has been folded.
+spec fn follows_marks(node: Node, marks: [Mark], is_any: Bool) -> Bool {
   match node {
-    :slot(_) | :name(_) | :local(_) => true
+    :slot(slot) => if is_any { slot is :any } else { is_plain(slot) }
+    :name(_) | :local(_) => true
     :structural(_, _) => false  // Only a marked argument may be one.
     :list(nodes) => (any child in nodes { child is not :slot(_) })
-      and every child in nodes { follows_marks(child, marks) }
+      and every child in nodes { follows_marks(child, marks, is_any) }
     :call(operator, nodes) => every at, child in nodes {
       if is_marked(operator, at, marks) {
         is_kept_whole(child)
       } else {
-        follows_marks(child, marks)
+        follows_marks(child, marks, is_any or is_marked_any(operator, at, marks))
       }
     }
-    :bind(_, inner) => follows_marks(inner, marks)
+    :bind(_, inner) => follows_marks(inner, marks, is_any)
   }
 }
 
 // What `follows_marks` asks of one argument of `operator`, or of one item of a list.
-spec fn child_follows_marks(node: Node, operator: Str?, at: Int, marks: [Mark]) -> Bool {
-  if operator is some(called) and is_marked(called, at, marks) {
+spec fn child_follows_marks(
+  node: Node,
+  operator: Str?,
+  at: Int,
+  marks: [Mark],
+  is_any: Bool,
+) -> Bool {
+  called = operator else return follows_marks(node, marks, is_any)
+  if is_marked(called, at, marks) {
     is_kept_whole(node)
   } else {
-    follows_marks(node, marks)
+    follows_marks(node, marks, is_any or is_marked_any(called, at, marks))
   }
 }
 

@@ -9,13 +9,32 @@ pub type Template { shape: Shape, marks: Frozen<List<Mark>>, pattern: Pattern }
 
 Template is Equal
 
+// A parameter takes just the values that all of its slots take.
 pub fn Template.parameters(self) -> List<SlotType> {
   claim result.size == @pattern.first_slots.size
-  claim every slot, source in @pattern.sources {
-    if source is :parameter(parameter) { result[parameter] == @shape.slots[slot] }
+  claim every parameter, wanted in result {
+    every value: Expr {
+      has_type(value, wanted) == @all_take(value, parameter, @shape.slots.size)
+    }
   }
 
-  @pattern.first_slots.map(slot => @shape.slots[slot])
+  var types = @pattern.first_slots.map(slot => @shape.slots[slot])
+  for slot, source in @pattern.sources {
+    if source is :parameter(parameter) and types[parameter] != @shape.slots[slot] {
+      types[parameter] = common_type(types[parameter], @shape.slots[slot])
+    }
+  }
+
+  types
+}
+
+fn common_type(a: SlotType, b: SlotType) -> SlotType {
+  proved require any value: Expr { has_type(value, a) and has_type(value, b) }
+  claim every value: Expr {
+    has_type(value, result) == (has_type(value, a) and has_type(value, b))
+  }
+
+  if a is :any { b } else { a }
 }
 
 pub fn Template.fits(self, expr: Expr) -> Bool {

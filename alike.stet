@@ -4,10 +4,10 @@
 part of shapes
 
 // Whether two expressions differ only in the values of their literals, the contents of their
-// literal lists, the spelling of their local names and the types of their `any` values, and not at
-// all at a structural position.
+// literal lists, the spelling of their local names, the types of their `any` values and the lengths
+// of their repeats, and not at all at a structural position.
 pub spec fn are_alike(a: Expr, b: Expr, marks: [Mark]) -> Bool {
-  alike_in(a, [], b, [], marks, false)
+  alike_in(a, [], b, [], marks, false, false)
 }
 
 spec fn alike_in(
@@ -17,6 +17,7 @@ spec fn alike_in(
   b_scope: [Text],
   marks: [Mark],
   is_any: Bool,
+  is_repeat: Bool,
 ) -> Bool {
   if is_constant(a) or is_constant(b) {
     return if is_any { is_constant(a) and is_constant(b) } else { have_same_type(a, b) }
@@ -26,8 +27,12 @@ spec fn alike_in(
     :literal(_) => false
     :name(x) => b is :name(y) and mean_the_same(x, a_scope, y, b_scope)
     :list(xs) => b is :list(ys)
-      and xs.size == ys.size
-      and every at, x in xs { alike_in(x, a_scope, ys[at], b_scope, marks, is_any) }
+      and ((xs.size == ys.size
+          and every at, x in xs { alike_in(x, a_scope, ys[at], b_scope, marks, is_any, false) })
+        // Repeats can differ in length, if each item of one is like each item of the other.
+        or (is_repeat and not binds_a_name(a, marks) and every x in xs {
+          every y in ys { alike_in(x, a_scope, y, b_scope, marks, is_any, false) }
+        }))
     :call(operator, xs) => b is :call(called, ys)
       and called == operator
       and xs.size == ys.size
@@ -35,11 +40,31 @@ spec fn alike_in(
         if is_marked(operator, at, marks) {
           x == ys[at] and means_the_same_in(x, a_scope, b_scope)
         } else {
-          alike_in(x, a_scope, ys[at], b_scope, marks, is_any or is_marked_any(operator, at, marks))
+          alike_in(
+            x,
+            a_scope,
+            ys[at],
+            b_scope,
+            marks,
+            is_any or is_marked_any(operator, at, marks),
+            is_marked_repeat(operator, at, marks),
+          )
         }
       }
-    :bind(x, left) =>
-      b is :bind(y, right) and alike_in(left, a_scope + [x], right, b_scope + [y], marks, is_any)
+    :bind(x, left) => b is :bind(y, right)
+      and alike_in(left, a_scope + [x], right, b_scope + [y], marks, is_any, false)
+  }
+}
+
+// Whether there's a bind outside the structural positions.
+spec fn binds_a_name(expr: Expr, marks: [Mark]) -> Bool {
+  match expr {
+    :literal(_) | :name(_) => false
+    :list(items) => any item in items { binds_a_name(item, marks) }
+    :call(operator, arguments) => any at, argument in arguments {
+      not is_marked(operator, at, marks) and binds_a_name(argument, marks)
+    }
+    :bind(_, _) => true
   }
 }
 

@@ -67,8 +67,23 @@ fn SlotType.takes(self, value: Expr) -> Bool {
 
   match self {
     :any => slot_type(value) is not none
+    :repeat(types) => value is :list(entries)
+      and not entries.is_empty()
+      and entries.all(entry => is_entry(entry, types))
     else => slot_type(value) == self
   }
+}
+
+fn is_entry(entry: Expr, types: [SlotType]) -> Bool {
+  claim result == (entry is :list(values) and have_types(values, types))
+
+  :list(values) = entry else return false
+  if values.size != types.size { return false }
+  for at, value in values {
+    if not types[at].takes(value) { return false }
+  }
+
+  true
 }
 
 // The node's slots take `values` in turn, from `next` on.
@@ -94,6 +109,10 @@ fn build(node: Node, values: [Expr], edit next: Size, names: [Text], edit scope:
     :slot(_) => {
       next += 1
       values[next - 1]
+    }
+    :repeat(item) => {
+      next += 1
+      build_repeat(item, values[next - 1], names, edit scope)
     }
     :structural(expr, used) => {
       for reference in used { check_name(reference.spelling, reference.level, scope) }

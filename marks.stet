@@ -1,4 +1,4 @@
-// How callers say which positions are structural, or may hold a value of any type.
+// How callers say which positions are structural, may hold a value of any type, or are repeats.
 
 part of shapes
 
@@ -13,13 +13,18 @@ pub type Mark =
   // Every slot for a literal or a literal list in the argument, however deep, has the type `any`.
   | any_type(Text, Size)
   | any_type_from(Text, Size)
+  // If the argument is a list whose items all have one shape, it's one slot, whatever its length.
+  // That leaves out a literal list, and one that has a `bind` outside its structural positions.
+  | repeat(Text, Size)
+  | repeat_from(Text, Size)
 
 // What the marks say of one argument.
-type Marking { is_structural: Bool = false, is_any: Bool = false }
+type Marking { is_structural: Bool = false, is_any: Bool = false, is_repeat: Bool = false }
 
 fn marking_of(operator: Str, at: Size, marks: [Mark]) -> Marking {
   claim result.is_structural == is_marked(operator, at, marks)
   claim result.is_any == is_marked_any(operator, at, marks)
+  claim result.is_repeat == is_marked_repeat(operator, at, marks)
 
   var marking = Marking {}
   for mark in marks {
@@ -30,6 +35,8 @@ fn marking_of(operator: Str, at: Size, marks: [Mark]) -> Marking {
         marking.is_structural = true
       :any_type(marked, position) if at == position and marked == operator => marking.is_any = true
       :any_type_from(marked, first) if at >= first and marked == operator => marking.is_any = true
+      :repeat(marked, position) if at == position and marked == operator => marking.is_repeat = true
+      :repeat_from(marked, first) if at >= first and marked == operator => marking.is_repeat = true
       else => {}
     }
   }

@@ -12,6 +12,8 @@ pub spec fn is_constant(expr: Expr) -> Bool {
 }
 
 pub spec fn has_type(value: Expr, slot: SlotType) -> Bool {
+  claim if result { is_constant(value) }
+
   match slot {
     :null => value is :literal(:null)
     :bool => value is :literal(:bool(_))
@@ -21,11 +23,16 @@ pub spec fn has_type(value: Expr, slot: SlotType) -> Bool {
     :custom(wanted) => value is :literal(:custom(type_name, _)) and type_name == wanted
     :list => value is :list(_) and is_constant(value)
     :any => is_constant(value)
+    :repeat(types) => value is :list(entries) and entries.size > 0 and every entry in entries {
+      entry is :list(values)
+        and values.size == types.size
+        and every at, wanted in types { has_type(values[at], wanted) }
+    }
   }
 }
 
 // Whether it's a type that a slot can have without a mark. Each constant has just one of those.
-pub spec fn is_plain(slot: SlotType) -> Bool { slot is not :any }
+pub spec fn is_plain(slot: SlotType) -> Bool { slot is not :any | :repeat(_) }
 
 pub spec fn have_types(values: [Expr], slots: [SlotType]) -> Bool {
   values.size == slots.size and every at, value in values { has_type(value, slots[at]) }
@@ -94,6 +101,9 @@ pub spec fn Shape.spells(self, expr: Expr, values: [Expr], names: [Text]) -> Boo
 spec fn has_shape(node: Node, expr: Expr, scope: [Text]) -> Bool {
   match node {
     :slot(slot) => has_type(expr, slot)
+    :repeat(item) => expr is :list(items)
+      and items.size > 0
+      and every each in items { has_shape(item, each, scope) }
     :structural(kept, used) => {
       kept == expr
         and every reference in used { refers_to(reference.spelling, reference.level, scope) }
@@ -120,6 +130,17 @@ spec fn has_shape(node: Node, expr: Expr, scope: [Text]) -> Bool {
 spec fn holds(node: Node, expr: Expr, values: [Expr], first: Int, names: [Text]) -> Bool {
   match node {
     :slot(_) => 0 <= first < values.size and values[first] == expr
+    :repeat(item) => {
+      0 <= first < values.size
+        and values[first] is :list(entries)
+        and expr is :list(items)
+        and entries.size == items.size
+        and every at, entry in entries {
+          entry is :list(row)
+            and row.size == slots_in(item)
+            and holds(item, items[at], row, 0, names)
+        }
+    }
     :structural(_, _) | :name(_) | :local(_) => true
     :list(nodes) | :call(_, nodes) => {
       expr is :list(exprs) | :call(_, exprs)
@@ -154,6 +175,12 @@ spec fn each_holds(
 spec fn has_slots(node: Node, slots: [SlotType], first: Int) -> Bool {
   match node {
     :slot(slot) => 0 <= first < slots.size and slots[first] == slot
+    :repeat(item) => {
+      0 <= first < slots.size
+        and slots[first] is :repeat(types)
+        and types.size == slots_in(item)
+        and has_slots(item, types, 0)
+    }
     :structural(_, _) | :name(_) | :local(_) => true
     :list(nodes) | :call(_, nodes) => every at, child in nodes {
       has_slots(child, slots, first + slots_before(nodes, at))
@@ -166,6 +193,14 @@ spec fn has_slots(node: Node, slots: [SlotType], first: Int) -> Bool {
 spec fn accepts(node: Node, values: [Expr], first: Int) -> Bool {
   match node {
     :slot(slot) => 0 <= first < values.size and has_type(values[first], slot)
+    :repeat(item) => {
+      0 <= first < values.size
+        and values[first] is :list(entries)
+        and entries.size > 0
+        and every entry in entries {
+          entry is :list(row) and row.size == slots_in(item) and accepts(item, row, 0)
+        }
+    }
     :structural(_, _) | :name(_) | :local(_) => true
     :list(nodes) | :call(_, nodes) => every at, child in nodes {
       accepts(child, values, first + slots_before(nodes, at))
@@ -189,9 +224,21 @@ pub spec fn is_marked_any(operator: Str, at: Int, marks: [Mark]) -> Bool {
   }
 }
 
+pub spec fn is_marked_repeat(operator: Str, at: Int, marks: [Mark]) -> Bool {
+  any mark in marks {
+    (mark is :repeat(marked, position) and marked == operator and position == at)
+      or (mark is :repeat_from(marked, first) and marked == operator and first <= at)
+  }
+}
+
 // Each step of a path picks an item, an argument or (if it's 0) a bind's body. This returns what's
-// at the first structural position that the path reaches, or none if it doesn't reach one.
+// at the first structural position that the path reaches, or none if it doesn't reach one. A list
+// that's marked as a repeat may differ in length, so a step past its end picks its last item.
 pub spec fn structural_at(expr: Expr, path: [Size], marks: [Mark]) -> Expr? {
+  structural_in(expr, path, marks, false)
+}
+
+spec fn structural_in(expr: Expr, path: [Size], marks: [Mark], is_repeat: Bool) -> Expr? {
   decreases path.size
 
   step = path.first() else return none
@@ -200,11 +247,13 @@ pub spec fn structural_at(expr: Expr, path: [Size], marks: [Mark]) -> Expr? {
       if is_marked(operator, step, marks) {
         arguments[step]
       } else {
-        structural_at(arguments[step], path[1..], marks)
+        structural_in(arguments[step], path[1..], marks, is_marked_repeat(operator, step, marks))
       }
     }
-    :list(items) if step < items.size => structural_at(items[step], path[1..], marks)
-    :bind(_, body) if step == 0 => structural_at(body, path[1..], marks)
+    :list(items) if step < items.size or (is_repeat and items.size > 0) => {
+      structural_in(items[min(step, items.size - 1)], path[1..], marks, false)
+    }
+    :bind(_, body) if step == 0 => structural_in(body, path[1..], marks, false)
     else => none
   }
 }
@@ -212,7 +261,7 @@ pub spec fn structural_at(expr: Expr, path: [Size], marks: [Mark]) -> Expr? {
 // Whether the shape has all of the expression's structural positions, as they're written, and
 // knows each name that they use.
 pub spec fn Shape.keeps(self, expr: Expr, marks: [Mark]) -> Bool {
-  follows_marks(@root, marks, false) and has_shape(@root, expr, [])
+  follows_marks(@root, marks, false, false) and has_shape(@root, expr, [])
 }
 
 // Whether some values follow the pattern and have the slots' types. So each constant has its slot's
@@ -285,6 +334,7 @@ spec fn stays_in_range(node: Node, depth: Int, name_count: Int) -> Bool {
       if reference.level is some(level) { level < depth }
     }
     :local(level) => level < depth
+    :repeat(item) => stays_in_range(item, depth, name_count)
     :list(nodes) | :call(_, nodes) => every child in nodes {
       stays_in_range(child, depth, name_count)
     }

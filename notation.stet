@@ -26,18 +26,12 @@ Literal is Shown {
   }
 }
 
+// A repeat's type prints as the value that it takes, as in `[[int, text], ...]`.
 SlotType is Shown {
   fn text(self) -> Text {
-    match self {
-      :null => "null"
-      :bool => "bool"
-      :int => "int"
-      :float => "float"
-      :text => "text"
-      :custom(type_name) => json.quote(type_name)
-      :list => "list"
-      :any => "any"
-    }
+    var out = ""
+    write_type(self, edit out)
+    out
   }
 }
 
@@ -89,6 +83,17 @@ fn Printer.write(edit self, node: Node, filling: Filling, edit next: Int) {
 
       next += 1
     }
+    :repeat(item) => {
+      match filling {
+        :own_types => @write_repeat(item, next)
+        :sources(sources, _) => match sources[next] {
+          :constant(value) => write_expr(value, edit @out)
+          :parameter(parameter) => @write_repeat(item, parameter)
+        }
+      }
+
+      next += 1
+    }
     :structural(expr, used) => {
       @out.add("\{{expr}")
       for reference in used {
@@ -130,6 +135,16 @@ fn Printer.write_each(edit self, nodes: [Node], filling: Filling, edit next: Int
   }
 }
 
+fn Printer.write_repeat(edit self, item: Node, number: Int) {
+  proved require @can_write(item)
+  claim @scope == old @scope
+
+  var next = 0
+  @out.add("${number}:repeat(")
+  @write(item, :own_types, edit next)
+  @out.add(")")
+}
+
 fn write_expr(expr: Expr, edit out: Text) {
   match expr {
     :literal(literal) => out.add("{literal}")
@@ -155,6 +170,28 @@ fn write_exprs(exprs: [Expr], edit out: Text) {
   for at, expr in exprs {
     if at > 0 { out.add(", ") }
     write_expr(expr, edit out)
+  }
+}
+
+fn write_type(slot: SlotType, edit out: Text) {
+  match slot {
+    :null => out.add("null")
+    :bool => out.add("bool")
+    :int => out.add("int")
+    :float => out.add("float")
+    :text => out.add("text")
+    :custom(type_name) => out.add(json.quote(type_name))
+    :list => out.add("list")
+    :any => out.add("any")
+    :repeat(types) => {
+      out.add("[[")
+      for at, inner in types {
+        if at > 0 { out.add(", ") }
+        write_type(inner, edit out)
+      }
+
+      out.add("], ...]")
+    }
   }
 }
 

@@ -15,7 +15,7 @@ pub fn extract_then_fill(expr: Expr, marks: [Mark]) -> Expr {
 }
 
 // Expressions that differ at a structural position never share a shape. That includes a position
-// that only one of them has.
+// that only one of them has, unless it's in an item that one of two repeats has more of.
 pub fn share_a_shape(a: Expr, b: Expr, marks: [Mark], path: [Size]) -> Bool {
   claim if structural_at(a, path, marks) != structural_at(b, path, marks) { not result }
 
@@ -29,8 +29,8 @@ pub fn share_a_shape(a: Expr, b: Expr, marks: [Mark], path: [Size]) -> Bool {
 }
 
 // Expressions share a shape exactly when they differ only in the values of their literals, the
-// contents of their literal lists, the spelling of their local names and the types of their `any`
-// values.
+// contents of their literal lists, the spelling of their local names, the types of their `any`
+// values and the lengths of their repeats.
 pub fn have_one_shape(a: Expr, b: Expr, marks: [Mark]) -> Bool {
   claim result == are_alike(a, b, marks)
 

@@ -19,6 +19,8 @@ pub type SlotType =
   | custom(Text)
   | list  // A list of any length, whose items are literals of any type or such lists.
   | any   // Any literal, or any such list.
+  // A list of one entry or more. Each entry is a list of one item's values, which have these types.
+  | repeat(List<SlotType>)
 
 // What sets an expression apart from others of its shape. Each value is a literal or a literal
 // list, and there's a name for each `bind`. Both are in the order that they appear, left to right.
@@ -30,8 +32,9 @@ pub data Extracted { shape: Shape, bindings: Bindings }
 // take their values in turn, from left to right.
 type Node =
   | slot(SlotType)
+  | repeat(Node)  // This is one slot. It holds the shape of its items, which has slots of its own.
   | structural(Expr, List<Reference>)  // The references are those of its free names.
-  | name(Text)                         // This is never local.
+  | name(Text)  // This is never local.
   | local(Level)
   | list(List<Node>)
   | call(Text, List<Node>)
@@ -72,6 +75,7 @@ fn add_slot_types(node: Node, edit types: List<SlotType>) {
 
   match node {
     :slot(slot) => types.push(slot)
+    :repeat(item) => types.push(:repeat(slot_types(item)))
     :structural(_, _) | :name(_) | :local(_) => {}
     :list(nodes) | :call(_, nodes) => for child in nodes { add_slot_types(child, edit types) }
     :bind(_, inner) => add_slot_types(inner, edit types)
@@ -117,7 +121,7 @@ fn lift(expr: Expr, is_any: Bool, marks: [Mark], edit scope: Scope, edit lifted:
     and (old lifted.names).is_prefix_of(lifted.names)
   claim has_shape(result, expr, scope.names)
   claim holds(result, expr, lifted.values, old lifted.values.size, lifted.names)
-  claim follows_marks(result, marks, is_any)
+  claim follows_marks(result, marks, is_any, false)
   claim (result is :slot(_)) == is_constant(expr)
   claim is_numbered(result, old lifted.names.size)
   claim lifted.values.size == old lifted.values.size + slots_in(result)
@@ -198,7 +202,13 @@ fn lift_each(
       nodes.push(:structural(expr, references(expr, scope)))
     } else {
       spec before = lifted
-      node = lift(expr, is_any or marking.is_any, marks, edit scope, edit lifted)
+      first_value = lifted.values.size
+      first_name = lifted.names.size
+      var node = lift(expr, is_any or marking.is_any, marks, edit scope, edit lifted)
+      if marking.is_repeat and lifted.names.size == first_name {
+        fold_repeat(edit node, first_value, edit lifted.values)
+      }
+
       proof each_still_holds(nodes, exprs, old lifted.values.size, before, lifted)
       nodes.push(node)
     }

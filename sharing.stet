@@ -3,34 +3,41 @@
 part of shapes
 
 // Part of an expression, with the names of the binds around it and what the marks say of it.
-spec data Place { expr: Expr, scope: List<Text>, marks: List<Mark>, is_any: Bool }
+spec data Place { expr: Expr, scope: List<Text>, marks: List<Mark>, is_any: Bool, is_repeat: Bool }
 
-spec fn top(expr: Expr, marks: [Mark]) -> Place { Place { expr, scope: [], marks, is_any: false } }
+spec fn top(expr: Expr, marks: [Mark]) -> Place {
+  Place { expr, scope: [], marks, is_any: false, is_repeat: false }
+}
 
 // Steps into an item, an argument or a bind's body.
 spec fn Place.child(self, at: Int) -> Place {
   match @expr {
-    :list(items) if 0 <= at < items.size => Place { ..self, expr: items[at] }
+    :list(items) if 0 <= at < items.size => Place { ..self, expr: items[at], is_repeat: false }
     :call(operator, arguments) if 0 <= at < arguments.size => {
-      Place { ..self, expr: arguments[at], is_any: @is_any or is_marked_any(operator, at, @marks) }
+      Place {
+        ..self,
+        expr: arguments[at],
+        is_any: @is_any or is_marked_any(operator, at, @marks),
+        is_repeat: is_marked_repeat(operator, at, @marks),
+      }
     }
-    :bind(local, body) => Place { ..self, expr: body, scope: @scope + [local] }
+    :bind(local, body) => Place { ..self, expr: body, scope: @scope + [local], is_repeat: false }
     else => self
   }
 }
 
 // Whether the marks say the same of both.
 spec fn Place.stands_as(self, other: Place) -> Bool {
-  @marks == other.marks and @is_any == other.is_any
+  @marks == other.marks and @is_any == other.is_any and @is_repeat == other.is_repeat
 }
 
 // Whether the node is this place's shape, in the form that the marks ask for.
 spec fn Place.fills(self, node: Node) -> Bool {
-  has_shape(node, @expr, @scope) and follows_marks(node, @marks, @is_any)
+  has_shape(node, @expr, @scope) and follows_marks(node, @marks, @is_any, @is_repeat)
 }
 
 spec fn Place.is_like(self, other: Place) -> Bool {
-  alike_in(@expr, @scope, other.expr, other.scope, @marks, @is_any)
+  alike_in(@expr, @scope, other.expr, other.scope, @marks, @is_any, @is_repeat)
 }
 
 proof fn only_slots_are_constant(node: Node, place: Place) {

@@ -9,26 +9,38 @@ pub spec fn Extracted.is_from(self, expr: Expr, marks: [Mark]) -> Bool {
 }
 
 pub spec fn Shape.is_standard(self, marks: [Mark]) -> Bool {
-  follows_marks(@root, marks, false) and is_numbered(@root, 0) and binds_in(@root) == @name_count
+  follows_marks(@root, marks, false, false)
+    and is_numbered(@root, 0)
+    and binds_in(@root) == @name_count
 }
 
 // Whether just the marked arguments are structural, just the marked slots are of any type, and
-// every list of constants has been folded.
-spec fn follows_marks(node: Node, marks: [Mark], is_any: Bool) -> Bool {
+// every list of constants has been folded, as has every marked list that can be a repeat.
+spec fn follows_marks(node: Node, marks: [Mark], is_any: Bool, is_repeat: Bool) -> Bool {
   match node {
     :slot(slot) => if is_any { slot is :any } else { is_plain(slot) }
+    :repeat(item) => is_repeat
+      and item is not :slot(_)
+      and binds_in(item) == 0
+      and follows_marks(item, marks, is_any, false)
     :name(_) | :local(_) => true
     :structural(_, _) => false  // Only a marked argument may be one.
     :list(nodes) => (any child in nodes { child is not :slot(_) })
-      and every child in nodes { follows_marks(child, marks, is_any) }
+      and not (is_repeat and binds_in(node) == 0 and every child in nodes { child == nodes[0] })
+      and every child in nodes { follows_marks(child, marks, is_any, false) }
     :call(operator, nodes) => every at, child in nodes {
       if is_marked(operator, at, marks) {
         is_kept_whole(child)
       } else {
-        follows_marks(child, marks, is_any or is_marked_any(operator, at, marks))
+        follows_marks(
+          child,
+          marks,
+          is_any or is_marked_any(operator, at, marks),
+          is_marked_repeat(operator, at, marks),
+        )
       }
     }
-    :bind(_, inner) => follows_marks(inner, marks, is_any)
+    :bind(_, inner) => follows_marks(inner, marks, is_any, false)
   }
 }
 
@@ -40,11 +52,16 @@ spec fn child_follows_marks(
   marks: [Mark],
   is_any: Bool,
 ) -> Bool {
-  called = operator else return follows_marks(node, marks, is_any)
+  called = operator else return follows_marks(node, marks, is_any, false)
   if is_marked(called, at, marks) {
     is_kept_whole(node)
   } else {
-    follows_marks(node, marks, is_any or is_marked_any(called, at, marks))
+    follows_marks(
+      node,
+      marks,
+      is_any or is_marked_any(called, at, marks),
+      is_marked_repeat(called, at, marks),
+    )
   }
 }
 
@@ -56,6 +73,7 @@ spec fn is_kept_whole(node: Node) -> Bool {
 spec fn is_numbered(node: Node, first: Int) -> Bool {
   match node {
     :slot(_) | :structural(_, _) | :name(_) | :local(_) => true
+    :repeat(item) => is_numbered(item, first)
     :list(nodes) | :call(_, nodes) => every at, child in nodes {
       is_numbered(child, first + binds_before(nodes, at))
     }
@@ -67,7 +85,7 @@ spec fn slots_in(node: Node) -> Int {
   claim result >= 0
 
   match node {
-    :slot(_) => 1
+    :slot(_) | :repeat(_) => 1
     :structural(_, _) | :name(_) | :local(_) => 0
     :list(nodes) | :call(_, nodes) => nodes.sum(child => slots_in(child))
     :bind(_, inner) => slots_in(inner)
@@ -78,7 +96,7 @@ spec fn binds_in(node: Node) -> Int {
   claim result >= 0
 
   match node {
-    :slot(_) | :structural(_, _) | :name(_) | :local(_) => 0
+    :slot(_) | :repeat(_) | :structural(_, _) | :name(_) | :local(_) => 0
     :list(nodes) | :call(_, nodes) => nodes.sum(child => binds_in(child))
     :bind(_, inner) => 1 + binds_in(inner)
   }

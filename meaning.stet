@@ -209,6 +209,13 @@ spec fn accepts(node: Node, values: [Expr], first: Int) -> Bool {
   }
 }
 
+// What `accepts` asks of a repeat's value.
+spec fn are_entries_for(item: Node, value: Expr) -> Bool {
+  value is :list(entries) and entries.size > 0 and every entry in entries {
+    entry is :list(row) and row.size == slots_in(item) and accepts(item, row, 0)
+  }
+}
+
 // Whether the argument is marked as structural.
 pub spec fn is_marked(operator: Str, at: Int, marks: [Mark]) -> Bool {
   any mark in marks {
@@ -346,10 +353,14 @@ spec fn stays_in_range(node: Node, depth: Int, name_count: Int) -> Bool {
 spec fn Filling.suits(self, node: Node, first: Int) -> Bool {
   match self {
     :own_types => true
-    :sources(sources, types) => 0 <= first
-      and first + slots_in(node) <= sources.size
-      and every source in sources {
-        if source is :parameter(parameter) { parameter < types.size }
+    :values(values) => accepts(node, values, first)
+    :sources(sources, types) => any row: List<Expr> {
+      accepts(node, row, first) and row.size == sources.size and every slot, source in sources {
+        match source {
+          :constant(value) => row[slot] == value
+          :parameter(parameter) => parameter < types.size
+        }
       }
+    }
   }
 }

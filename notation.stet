@@ -49,6 +49,7 @@ Template is Shown {
 // What to print in a node's slots.
 type Filling =
   | own_types
+  | values([Expr])
   | sources([Source], [SlotType])  // The types are those of the parameters.
 
 fn Shape.text_with(self, filling: Filling) -> Text {
@@ -72,26 +73,8 @@ fn Printer.write(edit self, node: Node, filling: Filling, edit next: Int) {
   claim @scope == old @scope and next == old next + slots_in(node)
 
   match node {
-    :slot(own) => {
-      match filling {
-        :own_types => @out.add("${next}:{own}")
-        :sources(sources, types) => match sources[next] {
-          :constant(value) => write_expr(value, edit @out)
-          :parameter(parameter) => @out.add("${parameter}:{types[parameter]}")
-        }
-      }
-
-      next += 1
-    }
-    :repeat(item) => {
-      match filling {
-        :own_types => @write_repeat(item, next)
-        :sources(sources, _) => match sources[next] {
-          :constant(value) => write_expr(value, edit @out)
-          :parameter(parameter) => @write_repeat(item, parameter)
-        }
-      }
-
+    :slot(_) | :repeat(_) => {
+      @write_slot(node, filling, next)
       next += 1
     }
     :structural(expr, used) => {
@@ -135,6 +118,25 @@ fn Printer.write_each(edit self, nodes: [Node], filling: Filling, edit next: Int
   }
 }
 
+fn Printer.write_slot(edit self, node: Node, filling: Filling, slot: Int) {
+  proved require node is :slot(_) | :repeat(_), @can_write(node), filling.suits(node, slot)
+  claim @scope == old @scope
+
+  match filling {
+    :own_types => match node {
+      :repeat(item) => @write_repeat(item, slot)
+      :slot(own) => @out.add("${slot}:{own}")
+      else => never
+    }
+    :values(values) => @write_value(node, values[slot])
+    :sources(sources, types) => match sources[slot] {
+      :constant(value) => @write_value(node, value)
+      :parameter(parameter) if node is :repeat(item) => @write_repeat(item, parameter)
+      :parameter(parameter) => @out.add("${parameter}:{types[parameter]}")
+    }
+  }
+}
+
 fn Printer.write_repeat(edit self, item: Node, number: Int) {
   proved require @can_write(item)
   claim @scope == old @scope
@@ -143,6 +145,23 @@ fn Printer.write_repeat(edit self, item: Node, number: Int) {
   @out.add("${number}:repeat(")
   @write(item, :own_types, edit next)
   @out.add(")")
+}
+
+// A repeat is written out as its items, since its value would look like a literal list of them.
+fn Printer.write_value(edit self, node: Node, value: Expr) {
+  proved require @can_write(node)
+  proved require if node is :repeat(item) { are_entries_for(item, value) }
+  claim @scope == old @scope
+
+  :repeat(item) = node else return write_expr(value, edit @out)
+  @out.add("[")
+  for at, entry in items_of(value) {
+    if at > 0 { @out.add(", ") }
+    var next = 0
+    @write(item, :values(items_of(entry)), edit next)
+  }
+
+  @out.add("]")
 }
 
 fn write_expr(expr: Expr, edit out: Text) {

@@ -34,7 +34,12 @@ fn common_type(a: SlotType, b: SlotType) -> SlotType {
     has_type(value, result) == (has_type(value, a) and has_type(value, b))
   }
 
-  if a is :any { b } else { a }
+  match (a, b) {
+    (:repeat(xs), :repeat(ys)) =>
+      :repeat(List.filled_by(xs.size, at => common_type(xs[at], ys[at])))
+    (:any, _) | (:list, :repeat(_)) => b
+    else => a
+  }
 }
 
 pub fn Template.fits(self, expr: Expr) -> Bool {

@@ -9,6 +9,8 @@ pub spec fn Group.is_true_of(self, added: [Extracted]) -> Bool {
     and rows.size > 0
     and are_the_constants(@constant_slots, @shape.slots.size, rows)
     and are_the_equal_sets(@equal_slots, @shape.slots.size, rows)
+    and are_the_any_slots(@any_slots, @shape.slots, rows)
+    and are_the_repeats(@repeats, @shape.slots, rows)
 }
 
 // The values of each expression that has this shape, in the order that they were added.
@@ -46,6 +48,85 @@ spec fn are_the_equal_sets(sets: [List<Size>], width: Int, rows: [List<Expr>]) -
       }
     })
     and every at in 1..sets.size { sets[at - 1][0] < sets[at][0] }
+}
+
+// Each slot of any type is listed once, in order, with the types that it has held.
+spec fn are_the_any_slots(listed: [AnySlot], slots: [SlotType], rows: [List<Expr>]) -> Bool {
+  listed.map(each => each.slot) == any_slots_in(slots)
+    and every each in listed { are_the_types(each.types, each.slot, rows) }
+}
+
+spec fn any_slots_in(slots: [SlotType]) -> [Int] {
+  range_list(0, slots.size).filter(slot => slots.get(slot) is some(:any))
+}
+
+// The most common type comes first, and ties go by which was seen first. None is listed twice.
+spec fn are_the_types(types: [TypeCount], slot: Int, rows: [List<Expr>]) -> Bool {
+  (every seen in types { is_count_of(seen.slot_type, seen.count, slot, rows) })
+    and (every row in rows {
+      any seen in types { has_type_at(row, slot, seen.slot_type) }
+    })
+    and every i, first in types {
+      every j, second in types {
+        if i < j {
+          first.count > second.count
+            or (first.count == second.count
+              and first_row_with(first.slot_type, slot, rows)
+                < first_row_with(second.slot_type, slot, rows))
+        }
+      }
+    }
+}
+
+spec fn is_count_of(seen: SlotType, count: Int, slot: Int, rows: [List<Expr>]) -> Bool {
+  is_plain(seen) and count > 0 and count == rows.count(row => has_type_at(row, slot, seen))
+}
+
+spec fn first_row_with(seen: SlotType, slot: Int, rows: [List<Expr>]) -> Int {
+  rows.find_where(row => has_type_at(row, slot, seen)) else rows.size
+}
+
+spec fn has_type_at(row: [Expr], slot: Int, seen: SlotType) -> Bool {
+  row.get(slot) is some(value) and has_type(value, seen)
+}
+
+// Each repeat is listed once, in order, with the fewest and the most items that it has had.
+spec fn are_the_repeats(listed: [RepeatSlot], slots: [SlotType], rows: [List<Expr>]) -> Bool {
+  listed.map(each => each.slot) == repeats_in(slots) and every each in listed { each.spans(rows) }
+}
+
+spec fn repeats_in(slots: [SlotType]) -> [Int] {
+  range_list(0, slots.size).filter(slot => slots.get(slot) is some(:repeat(_)))
+}
+
+spec fn RepeatSlot.spans(self, rows: [List<Expr>]) -> Bool {
+  (every row in rows { @fewest <= length_at(row, @slot) <= @most })
+    and (any row in rows { length_at(row, @slot) == @fewest })
+    and any row in rows { length_at(row, @slot) == @most }
+}
+
+spec fn length_at(row: [Expr], slot: Int) -> Int {
+  if row.get(slot) is some(:list(entries)) { entries.size } else { 0 }
+}
+
+spec fn Variety.describes(self, slots: [SlotType], rows: [List<Expr>]) -> Bool {
+  @any_slots.map(tally => tally.slot) == any_slots_in(slots)
+    and (every tally in @any_slots { tally.describes(rows) })
+    and are_the_repeats(@repeats, slots, rows)
+}
+
+// The same as `are_the_types`, but in the order that they were first seen.
+spec fn TypeTally.describes(self, rows: [List<Expr>]) -> Bool {
+  (every seen, count in @counts { is_count_of(seen, count, @slot, rows) })
+    and (every row in rows {
+      any seen, _ in @counts { has_type_at(row, @slot, seen) }
+    })
+    and every i in 0..@counts.size {
+      every j in i + 1..@counts.size {
+        first_row_with(@counts.key_at(i), @slot, rows)
+          < first_row_with(@counts.key_at(j), @slot, rows)
+      }
+    }
 }
 
 // Whether an expression has the group's shape, its constants, and equal values in its equal slots.

@@ -16,25 +16,38 @@ pub type Workload {
     shape.is_standard(@marks) and keeps_types(tally.pattern, shape.slots)
   }
   claim every shape, tally in @tallies {
-    tally.rows == rows_of(shape, @added) and tally.pattern.sources.size == shape.slots.size
+    tally.rows == rows_of(shape, @added) and tally.slots == shape.slots
   }
 
-type Tally { count: Int, pattern: Pattern, rows: ProofOnly<List<List<Expr>>> }
+type Tally {
+  count: Int,
+  pattern: Pattern,
+  variety: Variety,
+  slots: ProofOnly<List<SlotType>>,
+  rows: ProofOnly<List<List<Expr>>>,
+}
   claim @count == @rows.size and @pattern.describes(@rows)
+  claim have_types(@rows[0], @slots) and @variety.describes(@slots, @rows)
 
-fn Tally.new(row: [Expr]) -> Tally {
-  claim result.rows == [row]
-  claim result.pattern.sources.size == row.size
+fn Tally.new(slots: [SlotType], row: [Expr]) -> Tally {
+  proved require have_types(row, slots)
+  claim result.rows == [row] and result.slots == slots
 
-  Tally { count: 1, pattern: Pattern(row), rows: proof_only([row]) }
+  Tally {
+    count: 1,
+    pattern: Pattern(row),
+    variety: Variety(slots, row),
+    slots: proof_only(slots),
+    rows: proof_only([row]),
+  }
 }
 
 fn Tally.add(edit self, row: [Expr]) {
-  require row.size == @pattern.sources.size
-  claim @rows == old @rows + [row]
-  claim @pattern.sources.size == row.size
+  proved require have_types(row, @slots)
+  claim @rows == old @rows + [row] and @slots == old @slots
 
   @pattern = @pattern.widened(row)
+  @variety.add(row)
   @count += 1
   @rows = proof_only(@rows + [row])
 }
@@ -49,6 +62,8 @@ pub data Group {
   // Each set of two or more slots that were equal to each other in every expression, whether or
   // not they varied. The sets are in order of their first slots.
   equal_slots: List<List<Size>>,
+  any_slots: List<AnySlot>,   // In order. This leaves out the slots inside repeats.
+  repeats: List<RepeatSlot>,  // So does this.
   template: Template,
 }
 
@@ -79,7 +94,8 @@ pub fn Workload.add(edit self, expr: Expr) -> ignorable Size {
     return id
   }
 
-  @tallies[shape] = Tally(bindings.values)
+  tally = Tally(shape.slots, bindings.values)
+  @tallies[shape] = tally
   @tallies.size - 1
 }
 
@@ -120,6 +136,8 @@ fn Workload.report(self, id: Size) -> Group {
     count: tally.count,
     constant_slots: constant_slots(tally.pattern),
     equal_slots: tally.pattern.equal_slots(),
+    any_slots: tally.variety.any_slots.map(types => types.report()),
+    repeats: tally.variety.repeats,
     template: Template { shape, marks: @shared_marks, pattern: tally.pattern },
   }
 }

@@ -1,8 +1,14 @@
 // Compares shapes with a model that looks at two expressions side by side, and extracts nothing.
 
 import random
-import shapes { Bindings, Expr, FillError, Literal, Mark, extract }
-import ./samples { sample_expr, sample_marks, sample_name, varied }
+import shapes {
+  Bindings, Expr, Extracted, FillError, Literal, Mark, SlotType, Workload, bind, extract, list,
+  slot_type,
+}
+import ./samples {
+  one_of, rebatched, sample_batches, sample_expr, sample_marks, sample_merging_mark,
+  sample_mixed_marks, sample_name, sample_value, sample_values, varied,
+}
 
 fn is_constant(expr: Expr) -> Bool {
   expr is :literal(_) or (expr is :list(items) and items.all(is_constant))
@@ -33,29 +39,86 @@ fn is_marked(operator: Str, at: Int, marks: [Mark]) -> Bool {
     )
 }
 
-fn are_alike(a: Expr, b: Expr, binds: List<(Text, Text)>, marks: [Mark]) -> Bool {
+// The marks of one kind, as if they were structural.
+fn any_type_marks(marks: [Mark]) -> List<Mark> {
+  marks.filter_map(mark => match mark {
+    :any_type(operator, at) => Mark.argument(operator, at)
+    :any_type_from(operator, at) => Mark.arguments_from(operator, at)
+    else => none
+  })
+}
+
+fn repeat_marks(marks: [Mark]) -> List<Mark> {
+  marks.filter_map(mark => match mark {
+    :repeat(operator, at) => Mark.argument(operator, at)
+    :repeat_from(operator, at) => Mark.arguments_from(operator, at)
+    else => none
+  })
+}
+
+fn binds_a_name(expr: Expr, marks: [Mark]) -> Bool {
+  match expr {
+    :literal(_) | :name(_) => false
+    :list(items) => items.any(item => binds_a_name(item, marks))
+    :call(operator, arguments) => List
+      .filled_by(arguments.size, at => {
+        not is_marked(operator, at, marks) and binds_a_name(arguments[at], marks)
+      })
+      .has(true)
+    :bind(_, _) => true
+  }
+}
+
+// Returns the first item of an argument that a repeat mark makes one slot of.
+fn repeated_item(expr: Expr, marks: [Mark], is_any: Bool) -> Expr? {
+  :list(items) = expr else return none
+  if is_constant(expr) or binds_a_name(expr, marks) { return none }
+  if items.all(item => are_alike(items[0], item, [], marks, is_any)) { items[0] } else { none }
+}
+
+fn are_alike(
+  a: Expr,
+  b: Expr,
+  binds: List<(Text, Text)>,
+  marks: [Mark],
+  is_any: Bool = false,
+) -> Bool {
+  if is_any and is_constant(a) and is_constant(b) { return true }
+
   match (a, b) {
     (:literal(x), :literal(y)) => have_same_type(x, y)
     (:name(x), :name(y)) => mean_the_same(x, y, binds)
     (:list(_), :list(_)) if is_constant(a) and is_constant(b) => true
-    (:list(xs), :list(ys)) => are_all_alike(none, xs, ys, binds, marks)
-    (:call(f, xs), :call(g, ys)) => f == g and are_all_alike(f, xs, ys, binds, marks)
-    (:bind(x, left), :bind(y, right)) => are_alike(left, right, [(x, y)] + binds, marks)
+    (:list(xs), :list(ys)) => xs.size == ys.size
+      and List
+        .filled_by(xs.size, at => are_alike(xs[at], ys[at], binds, marks, is_any))
+        .all(it => it)
+    (:call(f, xs), :call(g, ys)) => f == g and are_all_alike(f, xs, ys, binds, marks, is_any)
+    (:bind(x, left), :bind(y, right)) => are_alike(left, right, [(x, y)] + binds, marks, is_any)
     else => false
   }
 }
 
 fn are_all_alike(
-  operator: Str?,
+  operator: Str,
   xs: [Expr],
   ys: [Expr],
   binds: List<(Text, Text)>,
   marks: [Mark],
+  is_in_any: Bool,
 ) -> Bool {
   if xs.size != ys.size { return false }
   for at, x in xs {
-    if operator is some(called) and is_marked(called, at, marks) and x != ys[at] { return false }
-    if not are_alike(x, ys[at], binds, marks) { return false }
+    if is_marked(operator, at, marks) and x != ys[at] { return false }
+
+    is_any = is_in_any or is_marked(operator, at, any_type_marks(marks))
+    if is_marked(operator, at, repeat_marks(marks))
+        and repeated_item(x, marks, is_any) is some(left)
+        and repeated_item(ys[at], marks, is_any) is some(right) {
+      if not are_alike(left, right, binds, marks, is_any) { return false }
+    } else if not are_alike(x, ys[at], binds, marks, is_any) {
+      return false
+    }
   }
 
   true
@@ -74,6 +137,70 @@ test "expressions share a shape exactly when the model finds them alike" {
   }
 
   expect alike > 1000 and unlike > 1000 and unlike_by_marks > 50
+}
+
+test "the same holds under every mix of marks, and one more never splits a group" {
+  var rng = random.new(10), unlike = 0, merged_by_any = 0, merged_by_repeat = 0
+  for _ in 0..20_000 {
+    marks = sample_mixed_marks(edit rng)
+    a = sample_batches(edit rng)
+    b = rebatched(a, edit rng)
+    expected = are_alike(a, b, [], marks)
+    expect (extract(a, marks).shape == extract(b, marks).shape) == expected
+    if not expected {
+      unlike += 1
+      continue
+    }
+
+    more = marks + [sample_merging_mark(edit rng)]
+    expect extract(a, more).shape == extract(b, more).shape
+
+    without_any = marks.filter(mark => mark is not :any_type(_, _) | :any_type_from(_, _))
+    without_repeat = marks.filter(mark => mark is not :repeat(_, _) | :repeat_from(_, _))
+    if not are_alike(a, b, [], without_any) { merged_by_any += 1 }
+    if not are_alike(a, b, [], without_repeat) { merged_by_repeat += 1 }
+  }
+
+  expect unlike > 1000 and merged_by_any > 100 and merged_by_repeat > 100
+}
+
+fn sample_of_type(wanted: SlotType, edit rng: random.Rng) -> Expr {
+  match wanted {
+    :any => sample_value(edit rng)
+    :repeat(types) => list(List.filled_by(1 + rng.below(3), _ => {
+      list(types.map(inner => sample_of_type(inner, edit rng)))
+    }))
+    else => one_of(sample_values.filter(row => slot_type(row[0]) == wanted)[0], edit rng)
+  }
+}
+
+test "under every mix of marks, a shape and a template restore, and keep their shape when filled" {
+  var rng = random.new(11), repeats = 0, repeat_parameters = 0
+  for _ in 0..2000 {
+    marks = sample_mixed_marks(edit rng)
+    expr = sample_batches(edit rng)
+    Extracted { shape, bindings } = extract(expr, marks)
+    expect shape.fill(bindings) == expr
+
+    given = Bindings { ..bindings, values: shape.slots.map(slot => sample_of_type(slot, edit rng)) }
+    other = shape.fill(given)
+    expect extract(other, marks) == Extracted { shape, bindings: given }
+
+    var workload = Workload(marks)
+    expect workload.add(expr) == 0 and workload.add(other) == 0
+    template = workload.groups()[0].template
+    for member in [expr, other] {
+      expect template.extract(member) is some(found) and template.fill(found) == member
+    }
+
+    values = template.parameters().map(parameter => sample_of_type(parameter, edit rng))
+    arguments = Bindings { ..bindings, values }
+    expect template.extract(template.fill(arguments)) == arguments
+    if shape.slots.any(slot => slot is :repeat(_)) { repeats += 1 }
+    if template.parameters().any(slot => slot is :repeat(_)) { repeat_parameters += 1 }
+  }
+
+  expect repeats > 300 and repeat_parameters > 300
 }
 
 test "a shape is restored with its own names, and other names never change it" {
@@ -132,10 +259,16 @@ fn renamed(
 }
 
 test "new names are put in, or refused for the first use that they'd break, as the model says" {
+  is_mixed = each(false, true)
   var rng = random.new(7), captured = 0, structural = 0
   for _ in 0..10_000 {
-    marks = sample_marks(edit rng)
-    expr = sample_expr(edit rng)
+    marks = if is_mixed { sample_mixed_marks(edit rng) } else { sample_marks(edit rng) }
+    expr = if is_mixed {
+      bind("a", bind("b", sample_batches(edit rng, 2)))
+    } else {
+      sample_expr(edit rng)
+    }
+
     extracted = extract(expr, marks)
     var names = extracted.bindings.names.map(_ => sample_name(edit rng))
     bindings = Bindings { ..extracted.bindings, names }

@@ -1,7 +1,7 @@
 import json
 import random
 import shapes { Expr, Shape, bind, bool, call, custom, extract, float, int, list, name, null, text }
-import ./samples { sample_expr, sample_marks }
+import ./samples { sample_batches, sample_expr, sample_marks, sample_mixed_marks }
 
 test "a tree prints as nested calls" {
   query = call("and", [call("=", [name("u.id"), int(-7)]), call("in", [name("tag"), list([])])])
@@ -70,4 +70,14 @@ test "expressions that differ print differently, and so do shapes" {
   }
 
   expect exprs.size > 2000 and seen.size > 2000
+}
+
+test "shapes that differ print differently under every mix of marks" {
+  var rng = random.new(12), seen = Map<Text, Shape>()
+  for _ in 0..10_000 {
+    shape = extract(sample_batches(edit rng, 1), sample_mixed_marks(edit rng)).shape
+    expect seen.get_or_insert("{shape}", shape) == shape
+  }
+
+  expect seen.keys().count(line => line.contains(":repeat(")) > 500
 }

@@ -20,6 +20,27 @@ pub fn sample_marks(edit rng: Rng) -> List<Mark> {
   })
 }
 
+// An any-type mark or a repeat mark.
+pub fn sample_merging_mark(edit rng: Rng) -> Mark {
+  operator = sample_operator(edit rng)
+  position = rng.below(2)
+  match rng.below(6) {
+    0 => :any_type(operator, position)
+    1 => :any_type_from(operator, position)
+    2 => :repeat(operator, position)
+    else => :repeat_from(operator, position)
+  }
+}
+
+pub fn sample_mixed_marks(edit rng: Rng) -> List<Mark> {
+  var marks = sample_marks(edit rng)
+  for _ in 0..rng.below(8) {
+    marks.insert(rng.below(marks.size + 1), sample_merging_mark(edit rng))
+  }
+
+  marks
+}
+
 // Each row has values of one type.
 pub const sample_values: List<List<Expr>> = [
   [null()],
@@ -34,7 +55,7 @@ pub const sample_values: List<List<Expr>> = [
 
 pub fn one_of(exprs: [Expr], edit rng: Rng) -> Expr { exprs[rng.below(exprs.size)] }
 
-fn sample_value(edit rng: Rng) -> Expr {
+pub fn sample_value(edit rng: Rng) -> Expr {
   one_of(sample_values[rng.below(sample_values.size)], edit rng)
 }
 
@@ -83,4 +104,36 @@ pub fn varied(expr: Expr, edit rng: Rng) -> Expr {
 
 fn varied_each(exprs: [Expr], edit rng: Rng) -> List<Expr> {
   exprs.map(expr => varied(expr, edit rng))
+}
+
+// A call whose arguments are often lists of items that are alike, or nearly so.
+pub fn sample_batches(edit rng: Rng, depth: Int = 3) -> Expr {
+  if depth == 0 { return sample_expr(edit rng, rng.below(2)) }
+
+  expr = call(
+    sample_operator(edit rng),
+    List.filled_by(1 + rng.below(3), _ => {
+      item = sample_batches(edit rng, rng.below(depth))
+      if rng.below(3) == 0 { return item }
+      list(List.filled_by(1 + rng.below(3), _ => rebatched(item, edit rng)))
+    }),
+  )
+
+  if rng.below(5) == 0 { bind(sample_name(edit rng), expr) } else { expr }
+}
+
+// Changes some literals and the lengths of some lists, and now and then something else.
+pub fn rebatched(expr: Expr, edit rng: Rng) -> Expr {
+  if rng.below(50) == 0 { return varied(expr, edit rng) }
+
+  match expr {
+    :literal(_) if rng.below(6) == 0 => sample_value(edit rng)
+    :literal(_) | :name(_) => expr
+    :list(items) if not items.is_empty() and rng.below(4) == 0 => {
+      list(List.filled_by(1 + rng.below(3), _ => one_of(items, edit rng)))
+    }
+    :list(items) => list(items.map(item => rebatched(item, edit rng)))
+    :call(operator, arguments) => call(operator, arguments.map(each => rebatched(each, edit rng)))
+    :bind(local, body) => bind(local, rebatched(body, edit rng))
+  }
 }

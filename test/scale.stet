@@ -1,5 +1,5 @@
 // Runs large workloads and large expressions through every call. It panics on a wrong answer.
-import shapes { Expr, Workload, bind, call, extract, int, list, name, text }
+import shapes { Expr, Mark, Workload, bind, call, extract, float, int, list, name, null, text }
 
 fn verify(holds: Bool, what: Str) {
   if not holds { panic("{what}") }
@@ -27,14 +27,47 @@ fn many_queries(count: Int, shape_count: Int) {
   }
 }
 
+// Five statements, of which one has six nullable columns, one is a batch and one has a price that's
+// an int or a float.
+fn five_statements(count: Int, chosen: List<Mark>) -> List<shapes.Group> {
+  var workload = Workload(chosen)
+  for n in 0..count {
+    turn = n / 5
+    workload.add(match n % 5 {
+      0 => call("row", List.filled_by(6, at => if (turn >> at) % 2 == 0 { null() } else { int(n) }))
+      1 => batch(1 + turn % 39, n)
+      2 => call("price", [if turn % 2 == 0 { int(n) } else { float(1.5) }])
+      3 => call("=", [name("id"), int(n)])
+      else => call("in", [name("id"), list(List.filled_by(turn % 11, int))])
+    })
+  }
+
+  workload.groups()
+}
+
+fn batch(length: Int, seed: Int) -> Expr {
+  rows = List.filled_by(length, n => {
+    list([int(n + seed), call("row", [text("a")]), call("now", [])])
+  })
+
+  call("insert", [name("t"), list(rows)])
+}
+
+const marks: List<Mark> = [
+  :argument("keep", 0),
+  :any_type_from("row", 0),
+  :any_type("price", 0),
+  :repeat("insert", 1),
+]
+
 // `make` returns a different expression of the same shape for each seed.
 fn large_expressions(make: fn(Int) -> Expr) {
-  var workload = Workload([:argument("keep", 0)])
+  var workload = Workload(marks)
   for seed in 0..3 { verify(workload.add(make(seed)) == 0, "the shapes differ") }
   template = workload.groups()[0].template
 
   expr = make(1)
-  extracted = extract(expr)
+  extracted = extract(expr, marks.filter(mark => mark is not :argument(_, _)))
   verify(extracted.shape.fill(extracted.bindings) == expr, "the shape didn't restore it")
   bindings = template.extract(expr) else panic("the template doesn't fit")
   verify(template.fill(bindings) == expr, "the template didn't restore it")
@@ -57,6 +90,19 @@ fn main() {
   depth = (Env.args().first()?.to_int()) else 2000
   timed("200,000 queries of 10 shapes", () => many_queries(200_000, 10))
   timed("200,000 queries of 50,000 shapes", () => many_queries(200_000, 50_000))
+  timed("20,000 queries of five statements", () => {
+    verify(five_statements(20_000, []).size == 107, "wrong number of groups without marks")
+    counts = five_statements(20_000, marks).map(group => group.count)
+    verify(counts == List.filled(5, 4000), "wrong groups with marks")
+  })
+
+  timed("a batch of 100,000 rows", () => large_expressions(seed => batch(100_000 + seed, seed)))
+  timed("200,000 slots of any type", () => {
+    large_expressions(seed => call("row", List.filled_by(200_000, n => {
+      if n % 3 == seed { null() } else { int(n / 6) }
+    })))
+  })
+
   timed("a list of 200,000 literals", () => {
     large_expressions(seed => list(List.filled_by(200_000, n => int(n + seed))))
   })

@@ -72,8 +72,46 @@ fn every_call_is_quick(title: Str, expr: Expr, marks: [Mark]) -> Bool {
       var workload = Workload(marks)
       for _ in 0..2 { workload.add(expr) }
       template = workload.groups()[0].template
-      template.extract(expr) is some(bindings) and template.fill(bindings) == expr
+      template.extract(expr) is some(bindings)
+        and template.fill(bindings) == expr
+        and "{template}".size > width
     })
+}
+
+const merging_marks: List<Mark> = [:any_type("top", 0), :repeat_from("f", 0)]
+
+// A repeat at every other level, around one long batch. With `other`, no level but the last has
+// items of one shape.
+fn nested_repeats(other: [Expr]) -> Expr {
+  var expr = list(List.filled_by(width, n => call("g", [int(n)])))
+  for level in 0..depth / 2 {
+    expr = list(ending_with(copy other, call("f", ending_with([int(level)], expr))))
+  }
+
+  call("f", ending_with([], expr))
+}
+
+// The items of every list differ only at their last leaves, so each comparison goes all the way.
+fn nearly_alike(levels: Int, last: Int) -> Expr {
+  if levels == 0 { return name("c{last}") }
+
+  first = nearly_alike(levels - 1, levels)
+  call("f", ending_with([], list(ending_with([first], nearly_alike(levels - 1, last)))))
+}
+
+// Many repeats of two different item shapes, which all have the same value.
+fn shared_repeats_are_quick() -> Bool {
+  is_quick("repeats that share a parameter", () => {
+    var workload = Workload(merging_marks)
+    for n in 0..2 {
+      workload.add(call("f", List.filled_by(width / 4, at => {
+        list([call(if at % 2 == 0 { "top" } else { "g" }, [int(n)])])
+      })))
+    }
+
+    template = workload.groups()[0].template
+    template.parameters() == [:repeat([:int])] and "{template}".size > width
+  })
 }
 
 fn main() -> u8 {
@@ -84,8 +122,16 @@ fn main() -> u8 {
       title = "{bottom} in {nesting}"
       results.push(every_call_is_quick(title, expr, []))
       results.push(every_call_is_quick("structural {title}", expr, [:argument("top", 0)]))
+      results.push(every_call_is_quick("marked {title}", expr, merging_marks))
     }
   }
+
+  results.push(every_call_is_quick("nested repeats", nested_repeats([]), merging_marks))
+  results.push(
+    every_call_is_quick("nested unlike items", nested_repeats([name("x")]), merging_marks)
+  )
+  results.push(every_call_is_quick("nearly alike items", nearly_alike(17, 0), merging_marks))
+  results.push(shared_repeats_are_quick())
 
   if results.has(false) { 1 } else { 0 }
 }

@@ -90,3 +90,18 @@ test "memory stays in proportion, however many marks, shapes and expressions the
   exprs = List.filled_by(1000, n => call("=", [name("column{n % shape_count}"), int(n)]))
   tasks.isolated(limits, () => use_everything(marks, exprs, int(0)))
 }
+
+test "a workload doesn't keep the batches and the any values that it has seen" {
+  marks: List<Mark> = [:any_type("f", 0), :repeat("f", 1)]
+  count = tasks.isolated(limits, () => {
+    var workload = Workload(marks)
+    for n in 0..500 {
+      items = List.filled(1 + n % 2, call("g", [value_of(:text, n, width)]))
+      workload.add(call("f", [value_of(ValueKind.all[n % 3], n, width), list(items)]))
+    }
+
+    workload.groups()[0].count
+  })
+
+  expect count == 500
+}

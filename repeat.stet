@@ -2,6 +2,21 @@
 
 part of shapes
 
+// Lifts an argument that's marked as a repeat.
+fn lift_repeat(
+  expr: Expr,
+  is_any: Bool,
+  marks: [Mark],
+  edit scope: Scope,
+  edit lifted: Bindings,
+) -> Node {
+  first = lifted.values.size
+  name_count = lifted.names.size
+  var node = lift(expr, is_any, marks, edit scope, edit lifted)
+  if lifted.names.size == name_count { fold_repeat(edit node, first, edit lifted.values) }
+  node
+}
+
 // Makes a repeat of `node`, if it's such a list. Its values are the last ones, from `first` on.
 fn fold_repeat(edit node: Node, first: Size, edit values: List<Expr>) {
   :list(items) = edit node else return

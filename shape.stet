@@ -54,15 +54,16 @@ pub fn extract(expr: Expr, marks: [Mark] = []) -> Extracted {
   var bindings = Bindings {}, scope = Scope()
   root = lift(expr, false, marks, edit scope, edit bindings)
   proof spelled_in_range(root, expr, [], bindings.values, 0, bindings.names)
-  slots = slot_types(root)
+  slots = slot_types(root, room: bindings.values.size)
   proof accepted_values_are_typed(root, slots, bindings.values)
   Extracted { shape: Shape { root, slots, name_count: bindings.names.size }, bindings }
 }
 
-fn slot_types(node: Node) -> List<SlotType> {
+fn slot_types(node: Node, room: Size = 0) -> List<SlotType> {
   claim result.size == slots_in(node) and has_slots(node, result, 0)
 
   var types = List<SlotType>()
+  types.reserve(room)
   add_slot_types(node, edit types)
   types
 }
@@ -136,9 +137,13 @@ fn lift(expr: Expr, is_any: Bool, marks: [Mark], edit scope: Scope, edit lifted:
       if nodes.any(node => node is not :slot(_)) { return :list(nodes) }
       proof slots_count_one_each(nodes)
       prove lifted.values[first..] == items
-      lift_value(:list(lifted.values.split_off(first)), is_any, edit lifted)
+      lifted.values.push(:list(lifted.values.split_off(first)))
+      slot_for(expr, is_any)
     }
-    :literal(_) | :list(_) => lift_value(expr, is_any, edit lifted)
+    :literal(_) | :list(_) => {
+      lifted.values.push(expr)
+      slot_for(expr, is_any)
+    }
     :name(spelling) => if scope.resolve(spelling) is some(level) {
       :local(level)
     } else {
@@ -202,11 +207,11 @@ fn lift_each(
       nodes.push(:structural(expr, references(expr, scope)))
     } else {
       spec before = lifted
-      first_value = lifted.values.size
-      first_name = lifted.names.size
-      var node = lift(expr, is_any or marking.is_any, marks, edit scope, edit lifted)
-      if marking.is_repeat and lifted.names.size == first_name {
-        fold_repeat(edit node, first_value, edit lifted.values)
+      is_any_here = is_any or marking.is_any
+      node = if marking.is_repeat {
+        lift_repeat(expr, is_any_here, marks, edit scope, edit lifted)
+      } else {
+        lift(expr, is_any_here, marks, edit scope, edit lifted)
       }
 
       proof each_still_holds(nodes, exprs, old lifted.values.size, before, lifted)
@@ -226,10 +231,8 @@ fn references(expr: Expr, scope: Scope) -> List<Reference> {
   free_names(expr).map(spelling => Reference { spelling, level: scope.resolve(spelling) })
 }
 
-fn lift_value(take value: Expr, is_any: Bool, edit lifted: Bindings) -> Node {
+fn slot_for(value: Expr, is_any: Bool) -> Node {
   proved require is_constant(value)
 
-  slot: SlotType = if is_any { :any } else { constant_type(value) }
-  lifted.values.push(value)
-  :slot(slot)
+  :slot(if is_any { :any } else { constant_type(value) })
 }

@@ -92,7 +92,8 @@ fn nested_repeats(other: [Expr]) -> Expr {
 }
 
 // The items of every list differ only at their last leaves, so each comparison goes all the way.
-fn nearly_alike(levels: Int, last: Int) -> Expr {
+// allow(may-not-terminate): Each call has one level less to make.
+fn nearly_alike(levels: u8, last: u8) -> Expr {
   if levels == 0 { return name("c{last}") }
 
   first = nearly_alike(levels - 1, levels)

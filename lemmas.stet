@@ -43,6 +43,16 @@ proof fn still_holds(
   if node is :bind(_, inner) and expr is :bind(_, body) {
     still_holds(inner, body, values, first, names, moved, moved_first, more_names)
   }
+
+  if node is :repeat(item) and expr is :list(items) and values[first] is :list(entries) {
+    prove every at, entry in entries {
+      entry is :list(row) and holds(item, items[at], row, 0, more_names)
+    } by {
+      if entry is :list(own) {
+        still_holds(item, items[at], own, 0, names, own, 0, more_names)
+      }
+    }
+  }
 }
 
 // Lifting more values and names doesn't disturb the nodes that have been made.
@@ -63,6 +73,50 @@ proof fn each_still_holds(
   } by {
     own = first + slots_before(nodes, at)
     still_holds(node, exprs[at], before.values, own, before.names, after.values, own, after.names)
+  }
+}
+
+proof fn same_nodes_count_the_same(nodes: [Node]) {
+  require nodes.size > 0, every node in nodes { node == nodes[0] }
+  claim every at in 0..=nodes.size { slots_before(nodes, at) == at * slots_in(nodes[0]) }
+  decreases nodes.size
+
+  if nodes.size > 1 { same_nodes_count_the_same(nodes[..nodes.size - 1]) }
+}
+
+// The items of a repeat hold their values just as well once those are in entries.
+proof fn entries_hold(
+  nodes: [Node],
+  items: [Expr],
+  values: [Expr],
+  first: Int,
+  names: [Text],
+  entries: [Expr],
+) {
+  require nodes.size > 0, every node in nodes { node == nodes[0] }
+  require entries.size == nodes.size, each_holds(nodes, items, values, first, names)
+  require every at, entry in entries {
+    is_entry_of(entry, values, first + at * slots_in(nodes[0]), slots_in(nodes[0]))
+  }
+
+  claim every at, entry in entries {
+    entry is :list(row)
+      and row.size == slots_in(nodes[0])
+      and holds(nodes[0], items[at], row, 0, names)
+  } by {
+    same_nodes_count_the_same(nodes)
+    if entry is :list(own) {
+      still_holds(
+        nodes[at],
+        items[at],
+        values,
+        first + slots_before(nodes, at),
+        names,
+        own,
+        0,
+        names,
+      )
+    }
   }
 }
 
@@ -98,6 +152,16 @@ proof fn spelled_in_range(
   if node is :bind(_, inner) and expr is :bind(local, body) {
     spelled_in_range(inner, body, scope + [local], values, first, names)
   }
+
+  if node is :repeat(item) and expr is :list(items) and values[first] is :list(entries) {
+    prove every at, entry in entries {
+      stays_in_range(item, scope.size, names.size) and entry is :list(row) and accepts(item, row, 0)
+    } by {
+      if entry is :list(own) { spelled_in_range(item, items[at], scope, own, 0, names) }
+    }
+
+    prove entries[0] is :list(_)
+  }
 }
 
 proof fn typed_values_are_accepted(node: Node, slots: [SlotType], values: [Expr], first: Int) {
@@ -113,6 +177,11 @@ proof fn typed_values_are_accepted(node: Node, slots: [SlotType], values: [Expr]
       }
     }
     :bind(_, inner) => typed_values_are_accepted(inner, slots, values, first)
+    :repeat(item) if slots[first] is :repeat(types) and values[first] is :list(entries) => {
+      prove every entry in entries { entry is :list(row) and accepts(item, row, 0) } by {
+        if entry is :list(own) { typed_values_are_accepted(item, types, own, 0) }
+      }
+    }
     else => {}
   }
 }
@@ -144,6 +213,15 @@ proof fn accepted_value_is_typed(
       accepted_value_is_typed(nodes[at], slots, values, first + slots_before(nodes, at), slot)
     }
     :bind(_, inner) => accepted_value_is_typed(inner, slots, values, first, slot)
+    :repeat(item) if slots[first] is :repeat(types) and values[first] is :list(entries) => {
+      prove every entry in entries { entry is :list(row) and have_types(row, types) } by {
+        if entry is :list(own) {
+          prove every at, value in own { has_type(value, types[at]) } by {
+            accepted_value_is_typed(item, types, own, 0, at)
+          }
+        }
+      }
+    }
     else => {}
   }
 }
@@ -152,41 +230,81 @@ pub proof fn kept_alike(shape: Shape, a: Expr, b: Expr, path: [Size], marks: [Ma
   require shape.keeps(a, marks), shape.keeps(b, marks)
   claim structural_at(a, path, marks) == structural_at(b, path, marks)
 
-  node_kept_alike(shape.root, top(a, marks), top(b, marks), path, marks)
+  node_kept_alike(shape.root, top(a, marks), top(b, marks), path)
 }
 
-proof fn node_kept_alike(node: Node, a: Place, b: Place, path: [Size], marks: [Mark]) {
-  require a.fills(node), b.fills(node), a.stands_as(b), a.marks == marks
-  claim structural_at(a.expr, path, marks) == structural_at(b.expr, path, marks)
+proof fn node_kept_alike(node: Node, a: Place, b: Place, path: [Size]) {
+  require a.fills(node), b.fills(node), a.stands_as(b)
+  claim structural_in(a.expr, path, a.marks, a.is_repeat)
+    == structural_in(b.expr, path, b.marks, b.is_repeat)
   decreases path.size
 
   step = path.first() else return
   match node {
     :slot(_) => {
       // Both expressions are constants here, so the path reaches nothing structural in either.
-      constant_has_no_structure(a.expr, path, marks)
+      constant_has_no_structure(a.expr, path, a.marks, a.is_repeat)
 
       // The same holds for b.
-      constant_has_no_structure(b.expr, path, marks)
+      constant_has_no_structure(b.expr, path, b.marks, b.is_repeat)
     }
-    :list(nodes) if step < nodes.size => {
-      node_kept_alike(nodes[step], a.child(step), b.child(step), path[1..], marks)
+    :repeat(item) if a.expr is :list(xs) and b.expr is :list(ys) => {
+      node_kept_alike(
+        item,
+        a.child(min(step, xs.size - 1)),
+        b.child(min(step, ys.size - 1)),
+        path[1..],
+      )
     }
-    :call(operator, nodes) if step < nodes.size and not is_marked(operator, step, marks) => {
-      node_kept_alike(nodes[step], a.child(step), b.child(step), path[1..], marks)
+    :list(nodes) => {
+      at = min(step, nodes.size - 1)
+      node_kept_alike(nodes[at], a.child(at), b.child(at), path[1..])
     }
-    :bind(_, inner) => node_kept_alike(inner, a.child(0), b.child(0), path[1..], marks)
+    :call(operator, nodes) if step < nodes.size and not is_marked(operator, step, a.marks) => {
+      node_kept_alike(nodes[step], a.child(step), b.child(step), path[1..])
+    }
+    :bind(_, inner) => node_kept_alike(inner, a.child(0), b.child(0), path[1..])
     else => {}
   }
 }
 
-proof fn constant_has_no_structure(expr: Expr, path: [Size], marks: [Mark]) {
+proof fn constant_has_no_structure(expr: Expr, path: [Size], marks: [Mark], is_repeat: Bool) {
   require is_constant(expr)
-  claim structural_at(expr, path, marks) is none
+  claim structural_in(expr, path, marks, is_repeat) is none
   decreases path.size
 
-  if path.first() is some(step) and expr is :list(items) and step < items.size {
-    constant_has_no_structure(items[step], path[1..], marks)
+  if path.first() is some(step) and expr is :list(items) and items.size > 0 {
+    constant_has_no_structure(items[min(step, items.size - 1)], path[1..], marks, false)
+  }
+}
+
+proof fn sharing_slots_have_a_value(
+  template: Template,
+  slot: Size,
+  parameter: Size,
+  wanted: SlotType,
+) {
+  require slot < template.shape.slots.size, template.is_narrowed(wanted, parameter, slot)
+  require template.pattern.sources.get(slot) is some(:parameter(used)) and used == parameter
+  claim any value: Expr {
+    has_type(value, wanted) and has_type(value, template.shape.slots[slot])
+  }
+
+  prove every row: List<Expr> {
+    if template.pattern.admits(row) and have_types(row, template.shape.slots) {
+      template.all_take(row[slot], parameter, slot) and has_type(row[slot], wanted)
+    }
+  }
+}
+
+proof fn template_can_be_printed(template: Template, types: [SlotType]) {
+  require types.size == template.pattern.first_slots.size
+  claim Filling.sources(template.pattern.sources, types).suits(template.shape.root, 0)
+
+  prove every row: List<Expr> {
+    if have_types(row, template.shape.slots) { accepts(template.shape.root, row, 0) }
+  } by {
+    typed_values_are_accepted(template.shape.root, template.shape.slots, row, 0)
   }
 }
 

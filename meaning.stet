@@ -209,6 +209,29 @@ spec fn accepts(node: Node, values: [Expr], first: Int) -> Bool {
   }
 }
 
+// What `has_shape` and `holds` ask of a repeat with this value.
+spec fn repeats(item: Node, expr: Expr, scope: [Text], value: Expr, names: [Text]) -> Bool {
+  expr is :list(items)
+    and value is :list(entries)
+    and items.size > 0
+    and entries.size == items.size
+    and every at, entry in entries { is_item(item, items[at], scope, entry, names) }
+}
+
+spec fn is_item(item: Node, expr: Expr, scope: [Text], entry: Expr, names: [Text]) -> Bool {
+  has_shape(item, expr, scope)
+    and entry is :list(row)
+    and row.size == slots_in(item)
+    and holds(item, expr, row, 0, names)
+}
+
+// Whether `entry` is the list of `width` values from `first` on.
+spec fn is_entry_of(entry: Expr, values: [Expr], first: Int, width: Int) -> Bool {
+  0 <= first <= first + width <= values.size
+    and entry is :list(row)
+    and row == values[first..first + width]
+}
+
 // What `accepts` asks of a repeat's value.
 spec fn are_entries_for(item: Node, value: Expr) -> Bool {
   value is :list(entries) and entries.size > 0 and every entry in entries {
@@ -287,6 +310,15 @@ spec fn Template.all_take(self, value: Expr, parameter: Size, end: Int) -> Bool 
   }
 }
 
+// Whether `wanted` takes just what the parameter's first slot and its others up to `end` all take.
+spec fn Template.is_narrowed(self, wanted: SlotType, parameter: Size, end: Int) -> Bool {
+  @pattern.first_slots.get(parameter) is some(first)
+    and @shape.slots.get(first) is some(own)
+    and every value: Expr {
+      has_type(value, wanted) == (has_type(value, own) and @all_take(value, parameter, end))
+    }
+}
+
 // Whether an expression has the template's shape, and its values follow the pattern.
 pub spec fn Template.admits(self, extracted: Extracted) -> Bool {
   extracted.shape == @shape and @pattern.admits(extracted.bindings.values)
@@ -294,7 +326,7 @@ pub spec fn Template.admits(self, extracted: Extracted) -> Bool {
 
 // Whether `expr` is this template with these bindings in it.
 pub spec fn Template.spells(self, expr: Expr, bindings: Bindings) -> Bool {
-  have_types(bindings.values, @parameters())
+  bindings.values.size == @pattern.first_slots.size
     and @shape.spells(expr, @pattern.row_for(bindings.values), bindings.names)
 }
 

@@ -42,6 +42,7 @@ Shape is Shown {
 Template is Shown {
   fn text(self) -> Text {
     types = @parameters()
+    proof template_can_be_printed(self, types)
     @shape.text_with(:sources(@pattern.sources, types))
   }
 }

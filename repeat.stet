@@ -10,31 +10,59 @@ fn lift_repeat(
   edit scope: Scope,
   edit lifted: Bindings,
 ) -> Node {
+  claim scope.names == old scope.names
+  claim (old lifted.values).is_prefix_of(lifted.values)
+    and (old lifted.names).is_prefix_of(lifted.names)
+  claim has_shape(result, expr, scope.names)
+  claim holds(result, expr, lifted.values, old lifted.values.size, lifted.names)
+  claim follows_marks(result, marks, is_any, true)
+  claim is_numbered(result, old lifted.names.size)
+  claim lifted.values.size == old lifted.values.size + slots_in(result)
+  claim lifted.names.size == old lifted.names.size + binds_in(result)
+
   first = lifted.values.size
   name_count = lifted.names.size
-  var node = lift(expr, is_any, marks, edit scope, edit lifted)
-  if lifted.names.size == name_count { fold_repeat(edit node, first, edit lifted.values) }
-  node
+  match take lift(expr, is_any, marks, edit scope, edit lifted) {
+    :list(items) if lifted.names.size == name_count and are_all_the_same(items) => {
+      spec before = lifted.values
+      proof same_nodes_count_the_same(items)
+      width = (lifted.values.size - first) / items.size
+      prove width == slots_in(items[0])
+      entries = split_entries(edit lifted.values, first, items.size, width)
+      proof entries_hold(items, items_of(expr), before, first, lifted.names, entries)
+      lifted.values.push(:list(entries))
+
+      var rest = items
+      :repeat(rest.swap_remove(0))
+    }
+    other => other
+  }
 }
 
-// Makes a repeat of `node`, if it's such a list. Its values are the last ones, from `first` on.
-fn fold_repeat(edit node: Node, first: Size, edit values: List<Expr>) {
-  :list(items) = edit node else return
+// The first isn't compared with itself, which would go through nested repeats again at every level.
+fn are_all_the_same(nodes: [Node]) -> Bool {
+  proved require nodes.size > 0
+  claim result == every node in nodes { node == nodes[0] }
 
-  // The first item isn't compared with itself, which would go through nested repeats again at every
-  // level.
-  if items[1..].any(item => item != items[0]) { return }
-
-  entries = split_entries(edit values, first, items.size)
-  values.push(:list(entries))
-  node = :repeat(items.swap_remove(0))
+  nodes[1..].all(node => node == nodes[0])
 }
 
-// Moves the values from `first` on into `count` lists of the same length.
-fn split_entries(edit values: List<Expr>, first: Size, count: Size) -> List<Expr> {
-  width = (values.size - first) / count
+// Moves the values from `first` on into `count` lists of `width` each.
+fn split_entries(edit values: List<Expr>, first: Size, count: Size, width: Size) -> List<Expr> {
+  proved require values.size == first + count * width
+  claim values == (old values)[..first] and result.size == count
+  claim every at, entry in result { is_entry_of(entry, old values, first + at * width, width) }
+
   var entries = List<Expr>()
-  for at in reverse 0..count { entries.push(:list(values.split_off(first + at * width))) }
+  for at in reverse 0..count {
+    invariant entries.size == count - at and values == (old values)[..first + at * width]
+    invariant every done, entry in entries {
+      is_entry_of(entry, old values, first + (count - 1 - done) * width, width)
+    }
+
+    entries.push(:list(values.split_off(first + at * width)))
+  }
+
   entries.reverse()
   entries
 }
@@ -42,14 +70,35 @@ fn split_entries(edit values: List<Expr>, first: Size, count: Size) -> List<Expr
 // Returns what's in a repeat's value, or in one of its entries.
 fn items_of(value: Expr) -> [Expr] {
   proved require value is :list(_)
+  claim value is :list(items) and result == items
 
   :list(items) = value else never
   items
 }
 
 fn build_repeat(item: Node, value: Expr, names: [Text], edit scope: Scope) -> Expr fails FillError {
+  proved require stays_in_range(item, scope.names.size, names.size), are_entries_for(item, value)
+  claim if succeeds {
+    scope.names == old scope.names and repeats(item, result, scope.names, value, names)
+  }
+
+  claim every expr: Expr {
+    if repeats(item, expr, old scope.names, value, names) { succeeds and result == expr }
+  }
+
+  claim if fails FillError(error) { error.faults_name(old scope.names + names) }
+
+  entries = items_of(value)
   var exprs = List<Expr>()
-  for entry in items_of(value) {
+  for done, entry in entries {
+    invariant exprs.size == done and scope.names == old scope.names
+    invariant every at, expr in exprs { is_item(item, expr, scope.names, entries[at], names) }
+    invariant every at, expr in exprs {
+      every other: Expr {
+        if is_item(item, other, scope.names, entries[at], names) { other == expr }
+      }
+    }
+
     var next: Size = 0
     exprs.push(build(item, items_of(entry), edit next, names, edit scope))
   }

@@ -49,7 +49,7 @@ pub fn extract(expr: Expr, marks: [Mark] = []) -> Extracted {
   claim result.shape.spells(expr, result.bindings.values, result.bindings.names)
   claim result.shape.keeps(expr, marks)
   claim result.shape.is_standard(marks)
-  claim never panics except ["deep recursion"]
+  claim never panics except ["deep recursion", "deep values"]
 
   var bindings = Bindings {}, scope = Scope()
   root = lift(expr, false, marks, edit scope, edit bindings)

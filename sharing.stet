@@ -49,6 +49,39 @@ proof fn only_slots_are_constant(node: Node, place: Place) {
       only_slots_are_constant(child, place.child(at))
     }
   }
+
+  if node is :repeat(item) { only_slots_are_constant(item, place.child(0)) }
+}
+
+proof fn binds_are_counted(node: Node, place: Place) {
+  require place.fills(node)
+  claim binds_a_name(place.expr, place.marks) == (binds_in(node) > 0)
+
+  match (node, place.expr) {
+    (:slot(_), _) => constant_binds_nothing(place.expr, place.marks)
+    (:repeat(item), :list(items)) => {
+      prove every at, each in items { not binds_a_name(each, place.marks) } by {
+        binds_are_counted(item, place.child(at))
+      }
+    }
+    (:list(nodes) | :call(_, nodes), :list(exprs) | :call(_, exprs)) => {
+      prove every at, child in nodes {
+        if child is not :structural(_, _) {
+          binds_a_name(exprs[at], place.marks) == (binds_in(child) > 0)
+        }
+      } by {
+        binds_are_counted(child, place.child(at))
+      }
+
+      prove (binds_in(node) > 0) == any child in nodes { binds_in(child) > 0 }
+    }
+    else => {}
+  }
+}
+
+proof fn constant_binds_nothing(expr: Expr, marks: [Mark]) {
+  require is_constant(expr)
+  claim not binds_a_name(expr, marks)
 }
 
 // Expressions that fill the same standard shape are alike.
@@ -81,6 +114,14 @@ proof fn one_node_means_alike(node: Node, a: Place, b: Place) {
         one_node_means_alike(child, a.child(at), b.child(at))
       }
     }
+    :repeat(item) if a.expr is :list(xs) and b.expr is :list(ys) => {
+      binds_are_counted(node, a)
+      prove every i, x in xs {
+        every j, y in ys { alike_in(x, a.scope, y, b.scope, a.marks, a.is_any, false) }
+      } by {
+        one_node_means_alike(item, a.child(i), b.child(j))
+      }
+    }
     :bind(_, inner) => one_node_means_alike(inner, a.child(0), b.child(0))
     else => {}
   }
@@ -111,6 +152,50 @@ proof fn alike_means_one_node(m: Node, a: Place, n: Node, b: Place, first_bind: 
 
   only_slots_are_constant(m, a)
   only_slots_are_constant(n, b)
+  if m is :repeat(left) and n is :repeat(right) {
+    alike_means_one_node(left, a.child(0), right, b.child(0), first_bind)
+  }
+
+  // A list can't be like a repeat, since its items would all be the repeat's, and it would be one
+  // too.
+  if m is :repeat(left) and n is :list(ns) {
+    prove every at, child in ns { child == left } by {
+      like = if a.child(0).is_like(b.child(at)) { 0 } else { at }
+      alike_means_one_node(
+        left,
+        a.child(like),
+        child,
+        b.child(at),
+        first_bind + binds_before(ns, at),
+      )
+    }
+  }
+
+  if m is :list(ms) and n is :repeat(right) {
+    prove every at, child in ms { child == right } by {
+      like = if a.child(at).is_like(b.child(0)) { 0 } else { at }
+      alike_means_one_node(
+        child,
+        a.child(at),
+        right,
+        b.child(like),
+        first_bind + binds_before(ms, at),
+      )
+    }
+  }
+
+  // For the same reason, two lists that aren't repeats can only be alike item by item.
+  if m is :list(ms)
+      and n is :list(ns)
+      and not (ms.size == ns.size and every at in 0..ms.size { a.child(at).is_like(b.child(at)) }) {
+    binds_are_counted(m, a)
+    prove every at, child in ms { child == ns[0] } by {
+      alike_means_one_node(child, a.child(at), ns[0], b.child(0), first_bind)
+    }
+
+    prove false
+  }
+
   if m is :list(ms) | :call(_, ms) and n is :list(ns) | :call(_, ns) {
     // Two children are numbered from the same place if those before them are the same.
     prove every at, child in ms {
@@ -172,6 +257,10 @@ proof fn same_type(node: Node, a: [SlotType], b: [SlotType], first: Int, slot: I
       same_type(nodes[at], a, b, first + slots_before(nodes, at), slot)
     }
     :bind(_, inner) => same_type(inner, a, b, first, slot)
+    :repeat(item) if a[first] is :repeat(xs) and b[first] is :repeat(ys) => {
+      prove every at, x in xs { x == ys[at] } by { same_type(item, xs, ys, 0, at) }
+      prove xs == ys
+    }
     else => {}
   }
 }
@@ -212,6 +301,27 @@ proof fn same_value(node: Node, expr: Expr, a: Held, b: Held, first: Int, slot: 
       same_value(nodes[at], exprs[at], a, b, first + slots_before(nodes, at), slot)
     }
     (:bind(_, inner), :bind(_, body)) => same_value(inner, body, a, b, first, slot)
+    (:repeat(item), :list(items))
+        if a.values[first] is :list(xs) and b.values[first] is :list(ys) => {
+      prove every at, entry in xs { entry == ys[at] } by {
+        if entry is :list(left) and ys[at] is :list(right) {
+          prove every inner, value in left { value == right[inner] } by {
+            same_value(
+              item,
+              items[at],
+              Held { ..a, values: left },
+              Held { ..b, values: right },
+              0,
+              inner,
+            )
+          }
+
+          prove left == right
+        }
+      }
+
+      prove xs == ys
+    }
     else => {}
   }
 }

@@ -71,9 +71,10 @@ spec fn is_kept_whole(node: Node) -> Bool {
 
 // Whether binds are numbered from left to right, starting with this number.
 spec fn is_numbered(node: Node, first: Int) -> Bool {
+  claim if binds_in(node) == 0 { result }
+
   match node {
-    :slot(_) | :structural(_, _) | :name(_) | :local(_) => true
-    :repeat(item) => is_numbered(item, first)
+    :slot(_) | :repeat(_) | :structural(_, _) | :name(_) | :local(_) => true
     :list(nodes) | :call(_, nodes) => every at, child in nodes {
       is_numbered(child, first + binds_before(nodes, at))
     }

@@ -20,7 +20,11 @@ pub fn Template.parameters(self) -> List<SlotType> {
 
   var types = @pattern.first_slots.map(slot => @shape.slots[slot])
   for slot, source in @pattern.sources {
+    invariant types.size == @pattern.first_slots.size
+    invariant every parameter, wanted in types { @is_narrowed(wanted, parameter, slot) }
+
     if source is :parameter(parameter) and types[parameter] != @shape.slots[slot] {
+      proof sharing_slots_have_a_value(self, slot, parameter, types[parameter])
       types[parameter] = common_type(types[parameter], @shape.slots[slot])
     }
   }
@@ -70,7 +74,10 @@ pub fn Template.extract(self, expr: Expr) -> Bindings? {
 
 // Returns the expression that fits this template and has these bindings.
 pub fn Template.fill(self, bindings: Bindings) -> Expr fails FillError {
-  claim if succeeds { @spells(result, bindings) }
+  claim if succeeds {
+    @spells(result, bindings) and have_types(bindings.values, @parameters())
+  }
+
   claim every expr: Expr {
     if @spells(expr, bindings) { succeeds and result == expr }
   }

@@ -34,19 +34,39 @@ fn Variety.new(slots: [SlotType], row: [Expr]) -> Variety {
   variety
 }
 
-fn Variety.add(edit self, row: [Expr]) {
-  for edit tally in @any_slots {
-    tally.counts.get_or_insert(constant_type(row[tally.slot]), 0) += 1
-  }
+fn Variety.add(
+  edit self,
+  row: [Expr],
+  slots: ProofOnly<List<SlotType>>,
+  rows: ProofOnly<List<List<Expr>>>,
+) {
+  proved require @describes(slots, rows), have_types(row, slots)
+  claim @describes(slots, rows + [row])
 
-  for edit repeat in @repeats {
-    length = items_of(row[repeat.slot]).size
-    repeat.fewest = min(repeat.fewest, length)
-    repeat.most = max(repeat.most, length)
-  }
+  for edit tally in @any_slots { tally.add(row, rows) }
+  for edit repeat in @repeats { repeat.add(row, rows) }
 }
 
-fn TypeTally.report(self) -> AnySlot {
+fn TypeTally.add(edit self, row: [Expr], rows: ProofOnly<List<List<Expr>>>) {
+  proved require @describes(rows), has_type_at(row, @slot, :any)
+  claim @slot == old @slot and @describes(rows + [row])
+
+  @counts.get_or_insert(constant_type(row[@slot]), 0) += 1
+}
+
+fn RepeatSlot.add(edit self, row: [Expr], rows: ProofOnly<List<List<Expr>>>) {
+  proved require @spans(rows), row.get(@slot) is some(:list(_))
+  claim @slot == old @slot and @spans(rows + [row])
+
+  length = items_of(row[@slot]).size
+  @fewest = min(@fewest, length)
+  @most = max(@most, length)
+}
+
+fn TypeTally.report(self, rows: ProofOnly<List<List<Expr>>>) -> AnySlot {
+  proved require @describes(rows)
+  claim result.slot == @slot and are_the_types(result.types, @slot, rows)
+
   var types = @counts.map((seen, count) => TypeCount { slot_type: seen, count })
   types.sort_by(seen => -seen.count)
   AnySlot { slot: @slot, types }

@@ -47,7 +47,7 @@ fn Tally.add(edit self, row: [Expr]) {
   claim @rows == old @rows + [row] and @slots == old @slots
 
   @pattern = @pattern.widened(row)
-  @variety.add(row)
+  @variety.add(row, @slots, @rows)
   @count += 1
   @rows = proof_only(@rows + [row])
 }
@@ -136,7 +136,7 @@ fn Workload.report(self, id: Size) -> Group {
     count: tally.count,
     constant_slots: constant_slots(tally.pattern),
     equal_slots: tally.pattern.equal_slots(),
-    any_slots: tally.variety.any_slots.map(types => types.report()),
+    any_slots: tally.variety.any_slots.map(types => types.report(tally.rows)),
     repeats: tally.variety.repeats,
     template: Template { shape, marks: @shared_marks, pattern: tally.pattern },
   }

@@ -56,6 +56,13 @@ spec fn alike_in(
   }
 }
 
+// Whether `more` is `marks` with some any-type and repeat marks added, in any order.
+pub spec fn adds_no_structure(marks: [Mark], more: [Mark]) -> Bool {
+  (every mark in marks { more.has(mark) }) and every mark in more {
+    marks.has(mark) or mark is not :argument(_, _) | :arguments_from(_, _)
+  }
+}
+
 // Whether there's a bind outside the structural positions.
 spec fn binds_a_name(expr: Expr, marks: [Mark]) -> Bool {
   match expr {

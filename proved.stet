@@ -1,9 +1,9 @@
 // The package's promises, stated for its real functions. This file is only here for its proofs.
 
 import ./shapes {
-  Bindings, Expr, Extracted, Group, Mark, Template, Workload, alike_means_one_shape, are_alike,
-  extract, extracts_one_way, kept_alike, one_shape_means_alike, structural_at,
-  template_follows_report,
+  Bindings, Expr, Extracted, Group, Mark, Template, Workload, adds_no_structure,
+  alike_means_one_shape, are_alike, extract, extracts_one_way, kept_alike, one_shape_means_alike,
+  still_alike, structural_at, template_follows_report,
 }
 
 // Filling a shape with its extracted values and names restores the expression exactly.
@@ -39,6 +39,15 @@ pub fn have_one_shape(a: Expr, b: Expr, marks: [Mark]) -> Bool {
   proof if of_a.shape == of_b.shape { one_shape_means_alike(a, of_a, b, of_b, marks) }
   proof if are_alike(a, b, marks) { alike_means_one_shape(a, of_a, b, of_b, marks) }
   of_a.shape == of_b.shape
+}
+
+// Adding any-type and repeat marks never splits a group.
+pub fn stay_together(a: Expr, b: Expr, marks: [Mark], more: [Mark]) -> Bool {
+  claim if adds_no_structure(marks, more) { result }
+
+  if not have_one_shape(a, b, marks) { return true }
+  proof if adds_no_structure(marks, more) { still_alike(a, b, marks, more) }
+  have_one_shape(a, b, more)
 }
 
 // Filling never gives an expression of some other shape, and it puts in just what it was given.

@@ -265,6 +265,58 @@ proof fn same_type(node: Node, a: [SlotType], b: [SlotType], first: Int, slot: I
   }
 }
 
+// Expressions that are alike stay alike when any-type and repeat marks are added.
+pub proof fn still_alike(a: Expr, b: Expr, marks: [Mark], more: [Mark]) {
+  require are_alike(a, b, marks), adds_no_structure(marks, more)
+  claim are_alike(a, b, more)
+
+  still_like(a, top(a, marks), top(a, more), top(b, marks))
+}
+
+// `a` and `remarked` are the places of `expr` under the old marks and the new ones.
+proof fn still_like(expr: Expr, a: Place, remarked: Place, b: Place) {
+  require a.expr == expr, remarked.expr == expr, a.scope == remarked.scope
+  require adds_no_structure(a.marks, remarked.marks)
+  require (remarked.is_any or not a.is_any) and (remarked.is_repeat or not a.is_repeat)
+  require a.is_like(b)
+  claim remarked.is_like(b)
+
+  match (expr, b.expr) {
+    (:list(xs), :list(ys)) => {
+      still_binds(expr, a.marks, remarked.marks)
+      prove every i, x in xs {
+        every j, y in ys {
+          if alike_in(x, a.scope, y, b.scope, a.marks, a.is_any, false) {
+            alike_in(x, a.scope, y, b.scope, remarked.marks, remarked.is_any, false)
+          }
+        }
+      } by {
+        still_like(x, a.child(i), remarked.child(i), b.child(j))
+      }
+    }
+    (:call(operator, xs), :call(_, _)) => {
+      prove every at, x in xs {
+        if not is_marked(operator, at, a.marks) { remarked.child(at).is_like(b.child(at)) }
+      } by {
+        still_like(x, a.child(at), remarked.child(at), b.child(at))
+      }
+    }
+    (:bind(_, body), :bind(_, _)) => still_like(body, a.child(0), remarked.child(0), b.child(0))
+    else => {}
+  }
+}
+
+proof fn still_binds(expr: Expr, marks: [Mark], more: [Mark]) {
+  require adds_no_structure(marks, more)
+  claim binds_a_name(expr, marks) == binds_a_name(expr, more)
+
+  if expr is :list(children) | :call(_, children) {
+    prove every child in children { binds_a_name(child, marks) == binds_a_name(child, more) } by {
+      still_binds(child, marks, more)
+    }
+  }
+}
+
 // An expression fills just one standard shape, and with just one set of bindings.
 pub proof fn extracts_one_way(expr: Expr, one: Extracted, other: Extracted, marks: [Mark]) {
   require one.is_from(expr, marks), other.is_from(expr, marks)

@@ -159,8 +159,6 @@ proof fn spelled_in_range(
     } by {
       if entry is :list(own) { spelled_in_range(item, items[at], scope, own, 0, names) }
     }
-
-    prove entries[0] is :list(_)
   }
 }
 
@@ -275,25 +273,6 @@ proof fn constant_has_no_structure(expr: Expr, path: [Size], marks: [Mark], is_r
 
   if path.first() is some(step) and expr is :list(items) and items.size > 0 {
     constant_has_no_structure(items[min(step, items.size - 1)], path[1..], marks, false)
-  }
-}
-
-proof fn sharing_slots_have_a_value(
-  template: Template,
-  slot: Size,
-  parameter: Size,
-  wanted: SlotType,
-) {
-  require slot < template.shape.slots.size, template.is_narrowed(wanted, parameter, slot)
-  require template.pattern.sources.get(slot) is some(:parameter(used)) and used == parameter
-  claim any value: Expr {
-    has_type(value, wanted) and has_type(value, template.shape.slots[slot])
-  }
-
-  prove every row: List<Expr> {
-    if template.pattern.admits(row) and have_types(row, template.shape.slots) {
-      template.all_take(row[slot], parameter, slot) and has_type(row[slot], wanted)
-    }
   }
 }
 

@@ -92,7 +92,6 @@ fn build_repeat(item: Node, value: Expr, names: [Text], edit scope: Scope) -> Ex
   var exprs = List<Expr>()
   for done, entry in entries {
     invariant exprs.size == done and scope.names == old scope.names
-    invariant every at, expr in exprs { is_item(item, expr, scope.names, entries[at], names) }
     invariant every at, expr in exprs {
       every other: Expr {
         if is_item(item, other, scope.names, entries[at], names) { other == expr }

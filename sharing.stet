@@ -72,8 +72,6 @@ proof fn binds_are_counted(node: Node, place: Place) {
       } by {
         binds_are_counted(child, place.child(at))
       }
-
-      prove (binds_in(node) > 0) == any child in nodes { binds_in(child) > 0 }
     }
     else => {}
   }
@@ -102,6 +100,7 @@ proof fn one_node_means_alike(node: Node, a: Place, b: Place) {
   require a.fills(node), b.fills(node), a.stands_as(b)
   claim a.is_like(b)
 
+  // a is a constant just if the node is a slot.
   only_slots_are_constant(node, a)
 
   // The same holds for b, so either both are constants or neither is.
@@ -259,7 +258,6 @@ proof fn same_type(node: Node, a: [SlotType], b: [SlotType], first: Int, slot: I
     :bind(_, inner) => same_type(inner, a, b, first, slot)
     :repeat(item) if a[first] is :repeat(xs) and b[first] is :repeat(ys) => {
       prove every at, x in xs { x == ys[at] } by { same_type(item, xs, ys, 0, at) }
-      prove xs == ys
     }
     else => {}
   }
@@ -367,12 +365,8 @@ proof fn same_value(node: Node, expr: Expr, a: Held, b: Held, first: Int, slot: 
               inner,
             )
           }
-
-          prove left == right
         }
       }
-
-      prove xs == ys
     }
     else => {}
   }

@@ -20,11 +20,9 @@ pub fn Template.parameters(self) -> List<SlotType> {
 
   var types = @pattern.first_slots.map(slot => @shape.slots[slot])
   for slot, source in @pattern.sources {
-    invariant types.size == @pattern.first_slots.size
     invariant every parameter, wanted in types { @is_narrowed(wanted, parameter, slot) }
 
     if source is :parameter(parameter) and types[parameter] != @shape.slots[slot] {
-      proof sharing_slots_have_a_value(self, slot, parameter, types[parameter])
       types[parameter] = common_type(types[parameter], @shape.slots[slot])
     }
   }

@@ -38,37 +38,61 @@ demo/main.stet is a longer example, with local names.
 | `extract(expr, marks)` | Returns the `shape`, and the `bindings`: a value for each slot and a name for each `bind`. Shapes can be compared, and be a Map's keys. |
 | `shape.fill(bindings)` | Puts an expression together. It fails on a wrong count or type, or a name that would change what another refers to. |
 | `Workload(marks)`, `add(expr)` | Groups expressions as they come, and returns each one's group id. It keeps a summary of each shape, and not the expressions. |
-| `workload.groups()`, `group(id)` | Report each group's `shape`, `count`, `constant_slots`, `equal_slots` and `template`, the largest group first. |
+| `workload.groups()`, `group(id)` | Report each group's `shape`, `count`, `constant_slots`, `equal_slots`, `any_slots`, `repeats` and `template`, the largest group first. |
 | `template.fits(expr)`, `extract(expr)`, `fill(bindings)`, `parameters()` | Use the tighter template, where constant slots hold their values and equal slots share a parameter. |
-
-A mark is `:argument(operator, position)`, or `:arguments_from(operator, position)` for that argument and all later ones. Positions count from 0. The whole argument stays in the shape as it's written. To mark one place in one expression, wrap it in an operator of your own and mark that.
 
 In print, `$0:int` is a slot, `#0` is a local name and `{…}` is a structural position. The notation is for people, and isn't read back.
 
 A template only knows what it has seen: in a group of one, every slot is constant. So look at `count` before you rely on it. Reports and templates hold real values from the workload, so take care where you log them.
+
+## Marks
+A mark names an operator and a position, counting from 0, as in `:argument("limit", 0)`. To mark one place in one expression, wrap it in an operator of your own and mark that.
+
+| For one argument | For it and all later ones | What it does |
+|-|-|-|
+| `:argument` | `:arguments_from` | Structural: the whole argument stays in the shape as it's written. |
+| `:any_type` | `:any_type_from` | Every slot for a literal or a literal list in it, however deep, has the type `any`. |
+| `:repeat` | `:repeat_from` | If it's a list whose items all have the same shape, it's one slot, whatever its length. |
+
+One argument may be both of any type and a repeat. A structural mark wins over both: on the same argument, inside it or around it.
+
+**Marking a local name as structural doesn't fix the value that's bound to it.** `let p = 2 in round(x, p)` and `let p = 3 in round(x, p)` share a shape even if round's places are marked. To keep them apart, mark the `let`'s value too.
+
+**Any type.** Under `:any_type_from("row", 0)`, `row(1, "a")` and `row(4.5, null)` share `row($0:any, $1:any)`. Such a slot takes any literal or literal list, and nothing else. Values stay exact, so 1 and 1.0 still differ. A group's `any_slots` gives the types that each has held and their counts, most common first, with ties in the order first seen.
+
+**Repeats.** Under `:repeat("insert", 1)`, `insert(t, [[2, now()], [3, now()]])` has the shape `insert(t, $0:repeat([$0:int, now()]))`, and so does a batch of one.
+- The item's slots are numbered from 0. The repeat's value has an entry for each item, which is the list of that item's values: here, `[[2], [3]]`. Its `SlotType` is `:repeat([:int])`, the types of an entry.
+- Filling takes one entry or more, each with the right number and types of values. Anything else fails with `wrong_type`, at the repeat's slot.
+- Items are compared where they stand, under all the marks. They may hold repeats of their own, and use names that are bound around the list.
+- The mark has no effect on a literal list (including `[]`), an argument that isn't a list, a list whose items differ in shape, or a list that has a `bind` outside its structural positions.
+- A group's `repeats` gives the fewest and the most items of each. A repeat is constant, or equal to another slot, by its whole value, and the slots inside it aren't reported.
+
+The types and lengths that were seen don't limit what a template fits. Where slots of different types share a parameter, it takes only the values that all of them take.
 
 ## What's proved
 These hold for every expression, set of marks and workload, for calls that return. proved.stet states the main ones, in terms that are defined in meaning.stet, alike.stet and truth.stet.
 
 Shapes:
 - Filling a shape with its extracted values and names succeeds, and restores the expression exactly.
-- Expressions that differ at a structural position never share a shape.
-- Expressions share a shape exactly when they differ only in the values of their literals, the contents of their literal lists and the spelling of their local names. Their structural positions have to be written alike, with each name there referring to the same `bind`, or to none.
+- Expressions that differ at a structural position never share a shape. Where two repeats differ in length, the extra items of one are compared with the last item of the other.
+- Expressions share a shape exactly when they differ only in the values of their literals, the contents of their literal lists, the spelling of their local names, the types of their `any` values and the lengths of their repeats. Their structural positions have to be written alike, with each name there referring to the same `bind`, or to none.
+- Adding any-type or repeat marks never splits a group.
 - If filling a shape succeeds, the result has that shape under the same marks, and extracting it gives back just the values and names that were put in. So no value has the wrong type, and no name is captured or left unbound, even at a structural position.
 
 Reports:
 - `groups()` has one group for each shape that was added, and no others. The largest comes first, and ties are in the order that they were first seen.
-- A group's `count` is the number of expressions of its shape. `constant_slots` and `equal_slots` list just the slots that were constant, or equal, in all of them, in order and without repeats.
+- A group's `count` is the number of expressions of its shape. `constant_slots` and `equal_slots` list just the slots that were constant, or equal, in all of them, in order and each once.
+- `any_slots` lists each `any` slot in order, with just the types that it held and how many expressions had each, most common first and then as first seen. `repeats` lists each repeat in order, with exactly its fewest and most items.
 
 Templates:
 - The template of the group that an expression joined fits it, whatever is added before or after.
 - A template fits an expression exactly when it has the group's shape, the reported constants, and equal values in the reported equal slots.
-- A template's parameters are numbered from left to right, by where each first appears.
+- A template's parameters are numbered from left to right, by where each first appears. Each one's type takes exactly the values that all of its slots take.
 - A template restores every expression that it fits. If filling it succeeds, it fits the result, and extracts just the values and names that were put in.
 
 Refusals and panics:
 - When a shape or a template refuses bindings, it gives the right counts, or the first value of the wrong type and the type that was wanted. If the counts and types are right, it can only refuse a name.
-- No index in the package's own code is out of range, and its one `panic` is never reached.
+- No index in the package's own code is out of range, and no `never` in it is reached.
 
 The proofs rely on what Stet's standard library claims of its lists, Maps, Sets and sort. They don't rule out running out of stack or memory (see Size). A count that passes 2^63 - 1 is checked at run time, and panics.
 
@@ -81,8 +105,8 @@ The proofs rely on what Stet's standard library claims of its lists, Maps, Sets 
 In case a claim is itself wrong, tests also compare shapes and refusals with a model on random trees and marks, and reports with whole columns of values.
 
 ## Size
-A small query takes about 2 µs to add. Time is linear in an expression's size, however it nests. Each argument of a call is compared with each mark, so hundreds of marks make that several times slower. A workload never forgets a shape, so its memory grows with each new one.
+A small query takes about 2 µs to add. Time is linear in an expression's size, however it nests, with one small exception: where marked lists are nested in each other and their items are nearly alike but not quite, a node may be compared up to log2(size) times. The worst such tree that was tried, of 12 million nodes, took less than twice as long as it did without marks. A batch of 100,000 rows of three columns takes about 70 ms to add. Each argument of a call is compared with each mark, so hundreds of marks make that several times slower. A workload never forgets a shape, so its memory grows with each new one, and with each new custom type that an `any` slot holds.
 
 The calls recurse, so an expression's depth is limited by the stack, and overflowing it is a panic. 50,000 levels work in a native program, and a browser's stack holds far fewer. Limit the depth in your parser if the input is untrusted.
 
-test/scale.stet runs 200,000 queries, 50,000 shapes and single expressions of 200,000 nodes. test/time.stet puts a time limit on expressions that are both deep and wide, and tests/memory.tests puts a memory limit on lopsided ones.
+test/scale.stet runs 200,000 queries, 50,000 shapes, a batch of 100,000 rows and single expressions of 200,000 nodes. test/time.stet puts a time limit on expressions that are both deep and wide, and tests/memory.tests puts a memory limit on lopsided ones.

@@ -1,22 +1,25 @@
 # Notes
 
 ## Open questions about the spec
-- **Does a structural position that only the longer of two batches has keep them apart?** Decided: no, since a repeat is one slot whatever its length. `[limit(1)]` and `[limit(1), limit(1)]` share `repeat(limit({1}))`. Every item of both has to have the same thing there.
-- **How does a template print a repeat?** Decided: a constant one prints as its items, as in `insert(t, [[1, now()]])`, since its value `[[1]]` would look like another query. One that varies prints with its own item shape, even if it shares its parameter with a slot that takes fewer values. Every other slot prints with its parameter's type.
-- **Does "time stays linear" allow a factor of log2(size) in comparing a marked list's items?** Decided: yes. It only arises where marked lists are nested and their items are nearly alike but not quite (see Size in README.md). Avoiding it would take a hash of every item, which ordinary batches would pay for.
+- **May a `name` slot be filled with a name that's local there?** Decided: no, since the `bind` would capture it and the result would have another shape, against rule 6. Filling `#0 => select($0:name, #0)` with the value `t` and the local name `t` fails with `captured`, and not with `wrong_type`, since the same value is fine under another local name.
 
 ## Rules that must always hold
 1. Filling a shape with the values and names that were extracted gives my expression back exactly.
 2. Expressions that differ at a position that I marked as structural never share a shape.
 3. A tightened template still fits every expression in its group.
-4. Expressions share a shape exactly when they differ only in the values of their literals, the contents of their literal lists, the spelling of their local names, the types of their `any` values and the lengths of their repeats, all outside the structural positions.
+4. Expressions share a shape exactly when they differ only in the values of their literals, the contents of their literal lists, the spelling of their local names, the types of their `any` values, the lengths of their repeats and the names in their `name` slots, all outside the structural positions.
 5. The report is true and complete: each expression is counted once, and a slot is called constant, or equal to another, exactly when it was so in every expression of the group. Its types, counts and lengths are exactly those of the group's expressions.
 6. Filling never gives me an expression of some other shape. A value of the wrong type is refused, and so is a name that would change what another name refers to.
-7. Adding an any-type mark or a repeat mark never splits a group.
+7. Adding an any-type mark, a repeat mark or a name mark never splits a group.
 
 These hold under every mix of marks.
 
 ## Other rules that a user would notice
+- A name mark makes a slot of the type `name` of an argument that's a name and isn't local. It has no effect on any other argument, and doesn't reach inside a call or a list.
+- A `name` slot takes only a name, and no other slot takes one. It can be constant, equal to another slot, or one of the slots of a repeat's item. A template prints a constant one as the name itself.
+- A structural mark wins over a name mark, on the same argument or around it. An any-type mark doesn't change a `name` slot's type.
+- A structural position that only the longer of two batches has doesn't keep them apart, so `[limit(1)]` and `[limit(1), limit(1)]` share `repeat(limit({1}))`. Every item of both has to have the same thing there.
+- A template prints a constant repeat as its items, as in `insert(t, [[1, now()]])`. One that varies prints with its own item shape, even if it shares its parameter with a slot that takes fewer values. Every other slot that varies prints with its parameter's type.
 - A wrong value anywhere inside nested repeats is refused at the outermost one's slot. A repeat's type prints as the value that it takes, as in `[[int, text], ...]`.
 - An `any` slot's report counts each custom type by its own name, and every literal list as `list`.
 - A list's slot isn't typed by its items, so `[]`, `[1, 2]` and `["a", null]` all fill a slot of type `list`.
@@ -26,8 +29,8 @@ These hold under every mix of marks.
 - `null` is a type of its own, so `x = null` and `x = 1` have different shapes unless the slot is of any type.
 - Values are equal only if they're written alike. Floats are compared by their bits, lists in order, and custom literals by their spelling. Names and operators are case-sensitive.
 - `float` makes the same value of every NaN. To keep a NaN's sign and payload, build its `Float` from the bits.
-- A name refers to the innermost `bind` of its spelling. Any other name stays in the shape.
-- Filling reports the first fault that it finds. It checks the number of values, their types from the left, the number of names, and then the names.
+- A name refers to the innermost `bind` of its spelling. Any other name stays in the shape, unless a name mark makes a slot of it.
+- Filling reports the first fault that it finds. It checks the number of values, their types from the left, the number of names, and then each use of a name from the left, including those in `name` slots.
 - Filling refuses a new name for a `bind` that a structural position refers to.
 - Printing escapes a text as JSON does, so Unicode's other control characters and its direction marks come out as they are. Every NaN prints as `NaN`.
 - A mark for an operator or a position that doesn't occur has no effect.

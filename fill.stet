@@ -70,6 +70,7 @@ fn SlotType.takes(self, value: Expr) -> Bool {
     :repeat(types) => value is :list(entries)
       and not entries.is_empty()
       and entries.all(entry => is_entry(entry, types))
+    :name => value is :name(_)
     else => slot_type(value) == self
   }
 }
@@ -107,6 +108,8 @@ fn build(node: Node, values: [Expr], edit next: Size, names: [Text], edit scope:
 
   match node {
     :slot(_) => {
+      // A name that a bind captured would be local, and so give the expression another shape.
+      if values[next] is :name(spelling) { check_name(spelling, none, scope) }
       next += 1
       values[next - 1]
     }

@@ -1,4 +1,5 @@
-// How callers say which positions are structural, may hold a value of any type, or are repeats.
+// How callers say which positions are structural, may hold a value of any type, are repeats, or may
+// hold any name.
 
 part of shapes
 
@@ -17,9 +18,18 @@ pub type Mark =
   // That leaves out a literal list, and one that has a `bind` outside its structural positions.
   | repeat(Text, Size)
   | repeat_from(Text, Size)
+  // If the argument is a name that isn't local, it's a slot of the type `name`. This doesn't reach
+  // inside a call or a list.
+  | name(Text, Size)
+  | name_from(Text, Size)
 
 // What the marks say of one argument.
-type Marking { is_structural: Bool = false, is_any: Bool = false, is_repeat: Bool = false }
+type Marking {
+  is_structural: Bool = false,
+  is_any: Bool = false,
+  is_repeat: Bool = false,
+  is_name: Bool = false,
+}
 
 const structural = Marking { is_structural: true }
 
@@ -41,16 +51,27 @@ fn marking_of(operator: Str, at: Size, marks: [Mark]) -> Marking {
   }
 
   if not has_other_kinds { return Marking {} }
-  Marking {
-    is_any: marks.any(mark => match mark {
-      :any_type(marked, position) => marked == operator and at == position
-      :any_type_from(marked, first) => marked == operator and at >= first
-      else => false
-    }),
-    is_repeat: marks.any(mark => match mark {
-      :repeat(marked, position) => marked == operator and at == position
-      :repeat_from(marked, first) => marked == operator and at >= first
-      else => false
-    }),
+
+  var marking = Marking {}
+  for mark in marks {
+    match mark {
+      :argument(_, _) | :arguments_from(_, _) => {}
+      :any_type(marked, position) => if marked == operator and at == position {
+        marking.is_any = true
+      }
+      :any_type_from(marked, first) => if marked == operator and at >= first {
+        marking.is_any = true
+      }
+      :repeat(marked, position) => if marked == operator and at == position {
+        marking.is_repeat = true
+      }
+      :repeat_from(marked, first) => if marked == operator and at >= first {
+        marking.is_repeat = true
+      }
+      :name(marked, position) => if marked == operator and at == position { marking.is_name = true }
+      :name_from(marked, first) => if marked == operator and at >= first { marking.is_name = true }
+    }
   }
+
+  marking
 }

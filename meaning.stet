@@ -23,6 +23,7 @@ pub spec fn has_type(value: Expr, slot: SlotType) -> Bool {
     :custom(wanted) => value is :literal(:custom(type_name, _)) and type_name == wanted
     :list => value is :list(_) and is_constant(value)
     :any => is_constant(value)
+    :name => value is :name(_)
     :repeat(types) => value is :list(entries) and entries.size > 0 and every entry in entries {
       entry is :list(values)
         and values.size == types.size

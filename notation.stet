@@ -203,6 +203,7 @@ fn write_type(slot: SlotType, edit out: Text) {
     :custom(type_name) => out.add(json.quote(type_name))
     :list => out.add("list")
     :any => out.add("any")
+    :name => out.add("name")
     :repeat(types) => {
       out.add("[[")
       for at, inner in types {

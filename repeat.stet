@@ -6,6 +6,7 @@ part of shapes
 fn lift_repeat(
   expr: Expr,
   is_any: Bool,
+  is_name: Bool,
   marks: [Mark],
   edit scope: Scope,
   edit lifted: Bindings,
@@ -22,7 +23,7 @@ fn lift_repeat(
 
   first = lifted.values.size
   name_count = lifted.names.size
-  match take lift(expr, is_any, marks, edit scope, edit lifted) {
+  match take lift(expr, is_any, is_name, marks, edit scope, edit lifted) {
     :list(items) if lifted.names.size == name_count and are_all_the_same(items) => {
       spec before = lifted.values
       proof same_nodes_count_the_same(items)

@@ -21,9 +21,10 @@ pub type SlotType =
   | any   // Any literal, or any such list.
   // A list of one entry or more. Each entry is a list of one item's values, which have these types.
   | repeat(List<SlotType>)
+  | name  // A name that isn't local where the slot is.
 
-// What sets an expression apart from others of its shape. Each value is a literal or a literal
-// list, and there's a name for each `bind`. Both are in the order that they appear, left to right.
+// What sets an expression apart from others of its shape. There's a value for each slot, and a name
+// for each `bind`. Both are in the order that they appear, left to right.
 pub data Bindings { values: List<Expr> = [], names: List<Text> = [] }
 
 pub data Extracted { shape: Shape, bindings: Bindings }
@@ -52,7 +53,7 @@ pub fn extract(expr: Expr, marks: [Mark] = []) -> Extracted {
   claim never panics except ["deep recursion", "deep values"]
 
   var bindings = Bindings {}, scope = Scope()
-  root = lift(expr, false, marks, edit scope, edit bindings)
+  root = lift(expr, false, false, marks, edit scope, edit bindings)
   proof spelled_in_range(root, expr, [], bindings.values, 0, bindings.names)
   slots = slot_types(root, room: bindings.values.size)
   proof accepted_values_are_typed(root, slots, bindings.values)
@@ -115,8 +116,16 @@ fn Literal.slot_type(self) -> SlotType {
   }
 }
 
-// `is_any` says whether `expr` is in an argument that's marked as of any type.
-fn lift(expr: Expr, is_any: Bool, marks: [Mark], edit scope: Scope, edit lifted: Bindings) -> Node {
+// `is_any` says whether `expr` is in an argument that's marked as of any type, and `is_name`
+// whether it's itself an argument that has a name mark.
+fn lift(
+  expr: Expr,
+  is_any: Bool,
+  is_name: Bool,
+  marks: [Mark],
+  edit scope: Scope,
+  edit lifted: Bindings,
+) -> Node {
   claim scope.names == old scope.names
   claim (old lifted.values).is_prefix_of(lifted.values)
     and (old lifted.names).is_prefix_of(lifted.names)
@@ -140,14 +149,12 @@ fn lift(expr: Expr, is_any: Bool, marks: [Mark], edit scope: Scope, edit lifted:
       lifted.values.push(:list(lifted.values.split_off(first)))
       slot_for(expr, is_any)
     }
-    :literal(_) | :list(_) => {
+    :name(spelling) if scope.resolve(spelling) is some(level) => :local(level)
+    :name(spelling) if not is_name => :name(spelling)
+    // A separate arm for names would take more stack at every level.
+    :literal(_) | :name(_) | :list(_) => {
       lifted.values.push(expr)
       slot_for(expr, is_any)
-    }
-    :name(spelling) => if scope.resolve(spelling) is some(level) {
-      :local(level)
-    } else {
-      :name(spelling)
     }
     :call(operator, arguments) =>
       :call(operator, lift_each(arguments, operator, is_any, marks, edit scope, edit lifted))
@@ -155,7 +162,7 @@ fn lift(expr: Expr, is_any: Bool, marks: [Mark], edit scope: Scope, edit lifted:
       index = lifted.names.size
       lifted.names.push(local)
       scope.enter(local)
-      node = lift(body, is_any, marks, edit scope, edit lifted)
+      node = lift(body, is_any, false, marks, edit scope, edit lifted)
       scope.leave()
       :bind(index, node)
     }
@@ -209,9 +216,9 @@ fn lift_each(
       spec before = lifted
       is_any_here = is_any or marking.is_any
       node = if marking.is_repeat {
-        lift_repeat(expr, is_any_here, marks, edit scope, edit lifted)
+        lift_repeat(expr, is_any_here, marking.is_name, marks, edit scope, edit lifted)
       } else {
-        lift(expr, is_any_here, marks, edit scope, edit lifted)
+        lift(expr, is_any_here, marking.is_name, marks, edit scope, edit lifted)
       }
 
       proof each_still_holds(nodes, exprs, old lifted.values.size, before, lifted)
@@ -232,7 +239,7 @@ fn references(expr: Expr, scope: Scope) -> List<Reference> {
 }
 
 fn slot_for(value: Expr, is_any: Bool) -> Node {
-  proved require is_constant(value)
+  proved require is_constant(value) or value is :name(_)
 
-  :slot(if is_any { :any } else { constant_type(value) })
+  :slot(if value is :name(_) { :name } else if is_any { :any } else { constant_type(value) })
 }

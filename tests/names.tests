@@ -1,6 +1,6 @@
 import shapes {
-  Bindings, Expr, FillError, Mark, Shape, Workload, bind, call, custom, extract, int, list, name,
-  null, slot_type, text,
+  AnySlot, Bindings, ConstantSlot, Expr, FillError, Group, Mark, RepeatSlot, Shape, TypeCount,
+  Workload, bind, call, custom, extract, int, list, name, null, slot_type, text,
 }
 
 const marks: List<Mark> = [
@@ -109,4 +109,92 @@ test "one argument may have a name mark and a repeat mark" {
   both = marks + [Mark.repeat_from("join", 0)]
   expr = call("join", [name("a"), list([name("b"), name("b")]), list([name("b"), name("c")])])
   expect "{extract(expr, both).shape}" == "join($0:name, $1:repeat(b), [b, c])"
+}
+
+fn group_of(exprs: List<Expr>) -> Group {
+  var workload = Workload(marks)
+  for expr in exprs { expect workload.add(expr) == 0 }
+  workload.groups()[0]
+}
+
+test "a name slot can be constant, or equal to another" {
+  group = group_of([join(["a", "a", "users"]), join(["b", "b", "users"])])
+  expect group.equal_slots == [[0, 1]]
+  expect group.constant_slots == [ConstantSlot { slot: 2, value: name("users") }]
+
+  template = group.template
+  expect "{template}" == "join($0:name, $0:name, users)" and template.parameters() == [:name]
+  expect template.fits(join(["c", "c", "users"]))
+  expect not template.fits(join(["c", "d", "users"]))
+  expect not template.fits(join(["c", "c", "Users"]))
+  expect template.fill(Bindings { values: [name("c")] }) == join(["c", "c", "users"])
+  expect template.fill(Bindings { values: [text("c")] }) fails :wrong_type(0, :name)
+}
+
+test "a name isn't equal to a text of its spelling, and a constant one is quoted as any name is" {
+  expr = call("join", [name("null"), text("null"), name("a b"), name("")])
+  group = group_of([expr])
+  expect group.equal_slots.is_empty() and "{group.template}" == "{expr}"
+}
+
+test "a template refuses a local name that would capture its constant or its parameter" {
+  template = group_of(["a", "b"].map(source => bind("x", join([source, "users"])))).template
+  values: List<Expr> = [name("c")]
+  expect template.fill(Bindings { values, names: ["y"] }) == bind("y", join(["c", "users"]))
+
+  local = each("c", "users")
+  expect template.fill(Bindings { values, names: [local] }) fails :captured(hidden)
+    and hidden == local
+  expect not template.fits(bind(local, join(["c", "users"])))
+}
+
+test "a report gives the types seen for an any slot, and not for a name slot" {
+  expect group_of([row(select(name("a")))]).any_slots
+    == [AnySlot { slot: 1, types: [TypeCount { slot_type: :int, count: 1 }] }]
+}
+
+fn insert(items: List<Expr>) -> Expr { call("insert", [name("t"), list(items)]) }
+
+// A repeat's value that has just one entry.
+fn only(entry: List<Expr>) -> Expr { list([list(entry)]) }
+
+test "a name slot can be one of the slots of a repeat's item" {
+  expr = insert([select(name("a"), int(1)), select(name("b"), int(2))])
+  extracted = extract(expr, marks)
+  shape = extracted.shape
+  expect "{shape}" == "insert(t, $0:repeat(select($0:name, $1:int)))"
+  expect "{extracted.bindings.values}" == "[[[a, 1], [b, 2]]]"
+  expect shape.fill(extracted.bindings) == expr
+
+  expect "{shape.fill(Bindings { values: [only([name("c"), int(3)])] })}"
+    == "insert(t, [select(c, 3)])"
+  wrong = each(only([text("c"), int(3)]), only([name("c"), name("d")]))
+  expect shape.fill(Bindings { values: [wrong] }) fails :wrong_type(0, :repeat([:name, :int]))
+}
+
+test "in a repeat too, a local name gets no slot, and a name that would be captured is refused" {
+  items: List<Expr> = [join(["a"]), join(["x"])]
+  expect "{shape_of(bind("x", insert(items)))}" == "#0 => insert(t, [join($0:name), join(#0)])"
+
+  extracted = extract(bind("y", insert(items)), marks)
+  expect "{extracted.shape}" == "#0 => insert(t, $0:repeat(join($0:name)))"
+  expect extracted.shape.fill(Bindings { ..extracted.bindings, names: ["x"] }) fails :captured("x")
+}
+
+test "a repeat of names is reported, and a constant one prints as its items" {
+  batch = insert([join(["a"]), join(["b"])])
+  expect "{group_of([batch, batch]).template}" == "insert(t, [join(a), join(b)])"
+  expect group_of([batch, insert([join(["c"])])]).repeats
+    == [RepeatSlot { slot: 0, fewest: 1, most: 2 }]
+}
+
+test "two repeats of names can share a parameter" {
+  template = group_of(["a", "b"].map(source => call("g", [
+    insert([row(select(name(source)))]),
+    insert([select(name(source))]),
+  ]))).template
+
+  expect template.parameters() == [:repeat([:name, :int])]
+  expect "{template.fill(Bindings { values: [only([name("c"), int(3)])] })}"
+    == "g(insert(t, [row(select(c, 3))]), insert(t, [select(c, 3)]))"
 }

@@ -3,11 +3,11 @@
 import random
 import shapes {
   Bindings, Expr, Extracted, FillError, Literal, Mark, SlotType, Workload, bind, extract, list,
-  slot_type,
+  name, slot_type,
 }
 import ./samples {
-  one_of, rebatched, sample_batches, sample_expr, sample_marks, sample_merging_mark,
-  sample_mixed_marks, sample_name, sample_value, sample_values, varied,
+  one_of, rebatched, resharded, sample_batches, sample_expr, sample_marks, sample_merging_mark,
+  sample_mixed_marks, sample_name, sample_name_mark, sample_value, sample_values, varied,
 }
 
 fn is_constant(expr: Expr) -> Bool {
@@ -56,6 +56,18 @@ fn repeat_marks(marks: [Mark]) -> List<Mark> {
   })
 }
 
+fn name_marks(marks: [Mark]) -> List<Mark> {
+  marks.filter_map(mark => match mark {
+    :name(operator, at) => Mark.argument(operator, at)
+    :name_from(operator, at) => Mark.arguments_from(operator, at)
+    else => none
+  })
+}
+
+fn are_both_free_names(a: Expr, b: Expr, binds: [(Text, Text)]) -> Bool {
+  a is :name(x) and b is :name(y) and binds.all(pair => pair.0 != x and pair.1 != y)
+}
+
 fn binds_a_name(expr: Expr, marks: [Mark]) -> Bool {
   match expr {
     :literal(_) | :name(_) => false
@@ -70,10 +82,11 @@ fn binds_a_name(expr: Expr, marks: [Mark]) -> Bool {
 }
 
 // Returns the first item of an argument that a repeat mark makes one slot of.
-fn repeated_item(expr: Expr, marks: [Mark], is_any: Bool) -> Expr? {
+fn repeated_item(expr: Expr, locals: [Text], marks: [Mark], is_any: Bool) -> Expr? {
   :list(items) = expr else return none
   if is_constant(expr) or binds_a_name(expr, marks) { return none }
-  if items.all(item => are_alike(items[0], item, [], marks, is_any)) { items[0] } else { none }
+  binds = locals.map(local => (copy local, copy local))
+  if items.all(item => are_alike(items[0], item, binds, marks, is_any)) { items[0] } else { none }
 }
 
 fn are_alike(
@@ -110,11 +123,14 @@ fn are_all_alike(
   if xs.size != ys.size { return false }
   for at, x in xs {
     if is_marked(operator, at, marks) and x != ys[at] { return false }
+    if is_marked(operator, at, name_marks(marks)) and are_both_free_names(x, ys[at], binds) {
+      continue
+    }
 
     is_any = is_in_any or is_marked(operator, at, any_type_marks(marks))
     if is_marked(operator, at, repeat_marks(marks))
-        and repeated_item(x, marks, is_any) is some(left)
-        and repeated_item(ys[at], marks, is_any) is some(right) {
+        and repeated_item(x, binds.map(pair => pair.0), marks, is_any) is some(left)
+        and repeated_item(ys[at], binds.map(pair => pair.1), marks, is_any) is some(right) {
       if not are_alike(left, right, binds, marks, is_any) { return false }
     } else if not are_alike(x, ys[at], binds, marks, is_any) {
       return false
@@ -164,9 +180,38 @@ test "the same holds under every mix of marks, and one more never splits a group
   expect unlike > 1000 and merged_by_any > 100 and merged_by_repeat > 100
 }
 
+test "it holds where names differ too, and a name mark never splits a group" {
+  var rng = random.new(12), unlike = 0, merged = 0, merged_in_repeat = 0
+  for _ in 0..20_000 {
+    marks = sample_mixed_marks(edit rng) + List.filled_by(3, _ => sample_name_mark(edit rng))
+    a = resharded(sample_batches(edit rng, 2), edit rng)
+    b = resharded(rebatched(a, edit rng), edit rng)
+    shape = extract(a, marks).shape
+    expected = are_alike(a, b, [], marks)
+    expect (shape == extract(b, marks).shape) == expected
+    if not expected {
+      unlike += 1
+      continue
+    }
+
+    more = marks + [sample_name_mark(edit rng)]
+    expect extract(a, more).shape == extract(b, more).shape
+
+    if not are_alike(a, b, [], marks.filter(mark => mark is not :name(_, _) | :name_from(_, _))) {
+      merged += 1
+      if shape.slots.any(is_repeat_of_names) { merged_in_repeat += 1 }
+    }
+  }
+
+  expect unlike > 1000 and merged > 300 and merged_in_repeat > 30
+}
+
+fn is_repeat_of_names(slot: SlotType) -> Bool { slot is :repeat(types) and types.has(:name) }
+
 fn sample_of_type(wanted: SlotType, edit rng: random.Rng) -> Expr {
   match wanted {
     :any => sample_value(edit rng)
+    :name => name(["c", "d"][rng.below(2)])  // No sample binds these.
     :repeat(types) => list(List.filled_by(1 + rng.below(3), _ => {
       list(types.map(inner => sample_of_type(inner, edit rng)))
     }))
@@ -201,6 +246,30 @@ test "under every mix of marks, a shape and a template restore, and keep their s
   }
 
   expect repeats > 300 and repeat_parameters > 300
+}
+
+test "a name slot's value is put in or refused as captured, and never changes the shape" {
+  var rng = random.new(13), refused = 0, changed = 0
+  for _ in 0..10_000 {
+    marks = sample_mixed_marks(edit rng)
+    expr = bind("a", sample_batches(edit rng, 2))
+    Extracted { shape, bindings } = extract(expr, marks)
+    given = Bindings {
+      ..bindings,
+      values: bindings.values.map(value => resharded(value, edit rng)),
+    }
+
+    filled = shape.fill(given) catch e {
+      expect e is :captured(local) and bindings.names.has(local)
+      refused += 1
+      continue
+    }
+
+    expect extract(filled, marks) == Extracted { shape, bindings: given }
+    if filled != expr { changed += 1 }
+  }
+
+  expect refused > 100 and changed > 100
 }
 
 test "a shape is restored with its own names, and other names never change it" {

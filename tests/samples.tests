@@ -32,10 +32,20 @@ pub fn sample_merging_mark(edit rng: Rng) -> Mark {
   }
 }
 
+pub fn sample_name_mark(edit rng: Rng) -> Mark {
+  operator = sample_operator(edit rng)
+  position = rng.below(2)
+  if rng.below(3) == 0 { :name(operator, position) } else { :name_from(operator, position) }
+}
+
 pub fn sample_mixed_marks(edit rng: Rng) -> List<Mark> {
   var marks = sample_marks(edit rng)
   for _ in 0..rng.below(8) {
     marks.insert(rng.below(marks.size + 1), sample_merging_mark(edit rng))
+  }
+
+  for _ in 0..rng.below(4) {
+    marks.insert(rng.below(marks.size + 1), sample_name_mark(edit rng))
   }
 
   marks
@@ -135,5 +145,16 @@ pub fn rebatched(expr: Expr, edit rng: Rng) -> Expr {
     :list(items) => list(items.map(item => rebatched(item, edit rng)))
     :call(operator, arguments) => call(operator, arguments.map(each => rebatched(each, edit rng)))
     :bind(local, body) => bind(local, rebatched(body, edit rng))
+  }
+}
+
+// Changes some of the names that are used, which may make them local or stop them being so.
+pub fn resharded(expr: Expr, edit rng: Rng) -> Expr {
+  match expr {
+    :name(_) if rng.below(3) == 0 => name(sample_name(edit rng))
+    :literal(_) | :name(_) => expr
+    :list(items) => list(items.map(item => resharded(item, edit rng)))
+    :call(operator, arguments) => call(operator, arguments.map(each => resharded(each, edit rng)))
+    :bind(local, body) => bind(local, resharded(body, edit rng))
   }
 }

@@ -45,6 +45,18 @@ fn five_statements(count: Int, chosen: List<Mark>) -> List<shapes.Group> {
   workload.groups()
 }
 
+// The busiest statement, with 4,103 of 20,000 queries, reads one of 64 shards. Five others share
+// the rest.
+fn sharded_statements(chosen: List<Mark>) -> List<shapes.Group> {
+  var workload = Workload(chosen)
+  for n in 0..20_000 {
+    (source, column) = if n < 4103 { ("orders_{n % 64}", "id") } else { ("users", "c{n % 5}") }
+    workload.add(call("from", [name(source), call("=", [name(column), int(n)])]))
+  }
+
+  workload.groups()
+}
+
 fn batch(length: Int, seed: Int) -> Expr {
   rows = List.filled_by(length, n => {
     list([int(n + seed), call("row", [text("a")]), call("now", [])])
@@ -58,6 +70,7 @@ const marks: List<Mark> = [
   :any_type_from("row", 0),
   :any_type("price", 0),
   :repeat("insert", 1),
+  :name_from("from", 0),
 ]
 
 // `make` returns a different expression of the same shape for each seed.
@@ -94,6 +107,24 @@ fn main() {
     verify(five_statements(20_000, []).size == 107, "wrong number of groups without marks")
     counts = five_statements(20_000, marks).map(group => group.count)
     verify(counts == List.filled(5, 4000), "wrong groups with marks")
+  })
+
+  timed("20,000 queries over 64 shards", () => {
+    verify(sharded_statements([]).size == 69, "wrong number of groups without a name mark")
+    groups = sharded_statements(marks)
+    verify(groups.size == 6 and groups[0].count == 4103, "wrong groups with a name mark")
+    verify("{groups[0].template}" == "from($0:name, =(id, $1:int))", "wrong template")
+  })
+
+  timed("200,000 name slots", () => {
+    large_expressions(seed => call("from", List.filled_by(200_000, n => name("t{n / 2 * seed}"))))
+  })
+
+  timed("a batch of 100,000 names", () => {
+    large_expressions(seed => call("insert", [
+      name("t"),
+      list(List.filled_by(100_000 + seed, n => call("from", [name("t{n}"), int(seed)]))),
+    ]))
   })
 
   timed("a batch of 100,000 rows", () => large_expressions(seed => batch(100_000 + seed, seed)))

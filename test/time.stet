@@ -38,6 +38,12 @@ fn nested_binds_are_quick() -> Bool {
   is_quick("columns inside nested binds", () => extract(expr).shape.name_count == depth)
 }
 
+fn name_slots_are_quick() -> Bool {
+  var expr = call("join", List.filled_by(width, n => name("c{n % 10_000}")))
+  for level in 0..depth { expr = bind("v{level}", expr) }
+  every_call_is_quick("name slots inside nested binds", expr, [:name_from("join", 0)])
+}
+
 // What the levels of a deep expression are, and what the long list at its bottom holds.
 type Level = call | list | bind
 type Bottom = literals | literals_then_name | columns | locals
@@ -133,6 +139,7 @@ fn main() -> u8 {
   )
   results.push(every_call_is_quick("nearly alike items", nearly_alike(17, 0), merging_marks))
   results.push(shared_repeats_are_quick())
+  results.push(name_slots_are_quick())
 
   if results.has(false) { 1 } else { 0 }
 }

@@ -4,10 +4,10 @@
 part of shapes
 
 // Whether two expressions differ only in the values of their literals, the contents of their
-// literal lists, the spelling of their local names, the types of their `any` values and the lengths
-// of their repeats, and not at all at a structural position.
+// literal lists, the spelling of their local names, the types of their `any` values, the lengths of
+// their repeats and their marked names that aren't local, and not at all at a structural position.
 pub spec fn are_alike(a: Expr, b: Expr, marks: [Mark]) -> Bool {
-  alike_in(a, [], b, [], marks, false, false)
+  alike_in(a, [], b, [], marks, false, false, false)
 }
 
 spec fn alike_in(
@@ -18,6 +18,7 @@ spec fn alike_in(
   marks: [Mark],
   is_any: Bool,
   is_repeat: Bool,
+  is_name: Bool,
 ) -> Bool {
   if is_constant(a) or is_constant(b) {
     return if is_any { is_constant(a) and is_constant(b) } else { have_same_type(a, b) }
@@ -25,13 +26,18 @@ spec fn alike_in(
 
   match a {
     :literal(_) => false
-    :name(x) => b is :name(y) and mean_the_same(x, a_scope, y, b_scope)
+    :name(x) => b is :name(y)
+      and (mean_the_same(x, a_scope, y, b_scope)
+        or (is_name and binder(x, a_scope) is none and binder(y, b_scope) is none))
     :list(xs) => b is :list(ys)
-      and ((xs.size == ys.size
-          and every at, x in xs { alike_in(x, a_scope, ys[at], b_scope, marks, is_any, false) })
+      and ((xs.size == ys.size and every at, x in xs {
+        alike_in(x, a_scope, ys[at], b_scope, marks, is_any, false, false)
+      })
         // Repeats can differ in length, if each item of one is like each item of the other.
         or (is_repeat and not binds_a_name(a, marks) and every x in xs {
-          every y in ys { alike_in(x, a_scope, y, b_scope, marks, is_any, false) }
+          every y in ys {
+            alike_in(x, a_scope, y, b_scope, marks, is_any, false, false)
+          }
         }))
     :call(operator, xs) => b is :call(called, ys)
       and called == operator
@@ -48,15 +54,16 @@ spec fn alike_in(
             marks,
             is_any or is_marked_any(operator, at, marks),
             is_marked_repeat(operator, at, marks),
+            is_marked_name(operator, at, marks),
           )
         }
       }
     :bind(x, left) => b is :bind(y, right)
-      and alike_in(left, a_scope + [x], right, b_scope + [y], marks, is_any, false)
+      and alike_in(left, a_scope + [x], right, b_scope + [y], marks, is_any, false, false)
   }
 }
 
-// Whether `more` is `marks` with some any-type and repeat marks added, in any order.
+// Whether `more` is `marks` with some any-type, repeat and name marks added, in any order.
 pub spec fn adds_no_structure(marks: [Mark], more: [Mark]) -> Bool {
   (every mark in marks { more.has(mark) }) and every mark in more {
     marks.has(mark) or mark is not :argument(_, _) | :arguments_from(_, _)

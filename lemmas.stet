@@ -224,6 +224,35 @@ proof fn accepted_value_is_typed(
   }
 }
 
+pub proof fn lifts_no_names(expr: Expr, extracted: Extracted, marks: [Mark]) {
+  require extracted.is_from(expr, marks)
+  require every mark in marks { mark is not :name(_, _) | :name_from(_, _) }
+  claim every slot, value in extracted.bindings.values { is_constant(value) } by {
+    slot_takes_no_names(extracted.shape.root, top(expr, marks), extracted.shape.slots, 0, slot)
+  }
+}
+
+proof fn slot_takes_no_names(node: Node, place: Place, slots: [SlotType], first: Int, slot: Int) {
+  require every mark in place.marks { mark is not :name(_, _) | :name_from(_, _) }
+  require place.fills(node), not place.is_name, has_slots(node, slots, first)
+  require first <= slot < first + slots_in(node)
+  claim 0 <= slot < slots.size and not takes_names(slots[slot])
+
+  match node {
+    :list(nodes) | :call(_, nodes) => {
+      at = child_with_slot(nodes, slot - first)
+      slot_takes_no_names(nodes[at], place.child(at), slots, first + slots_before(nodes, at), slot)
+    }
+    :bind(_, inner) => slot_takes_no_names(inner, place.child(0), slots, first, slot)
+    :repeat(item) if slots[first] is :repeat(types) => {
+      prove every at, inner in types { not takes_names(inner) } by {
+        slot_takes_no_names(item, place.child(0), types, 0, at)
+      }
+    }
+    else => {}
+  }
+}
+
 pub proof fn kept_alike(shape: Shape, a: Expr, b: Expr, path: [Size], marks: [Mark]) {
   require shape.keeps(a, marks), shape.keeps(b, marks)
   claim structural_at(a, path, marks) == structural_at(b, path, marks)
@@ -239,6 +268,7 @@ proof fn node_kept_alike(node: Node, a: Place, b: Place, path: [Size]) {
 
   step = path.first() else return
   match node {
+    :slot(:name) => {}
     :slot(_) => {
       // Both expressions are constants here, so the path reaches nothing structural in either.
       constant_has_no_structure(a.expr, path, a.marks, a.is_repeat)

@@ -38,6 +38,7 @@ fn marking_of(operator: Str, at: Size, marks: [Mark]) -> Marking {
   claim if not result.is_structural {
     result.is_any == is_marked_any(operator, at, marks)
       and result.is_repeat == is_marked_repeat(operator, at, marks)
+      and result.is_name == is_marked_name(operator, at, marks)
   }
 
   // One loop for all the kinds would be a third slower on a long list of structural marks.

@@ -12,7 +12,7 @@ pub spec fn is_constant(expr: Expr) -> Bool {
 }
 
 pub spec fn has_type(value: Expr, slot: SlotType) -> Bool {
-  claim if result { is_constant(value) }
+  claim if result { is_constant(value) == not takes_names(slot) }
 
   match slot {
     :null => value is :literal(:null)
@@ -32,8 +32,13 @@ pub spec fn has_type(value: Expr, slot: SlotType) -> Bool {
   }
 }
 
+// Whether it's the type of a name slot, or of a repeat that has one.
+pub spec fn takes_names(slot: SlotType) -> Bool {
+  slot is :name or (slot is :repeat(types) and any inner in types { takes_names(inner) })
+}
+
 // Whether it's a type that a slot can have without a mark. Each constant has just one of those.
-pub spec fn is_plain(slot: SlotType) -> Bool { slot is not :any | :repeat(_) }
+pub spec fn is_plain(slot: SlotType) -> Bool { slot is not :any | :repeat(_) | :name }
 
 pub spec fn have_types(values: [Expr], slots: [SlotType]) -> Bool {
   values.size == slots.size and every at, value in values { has_type(value, slots[at]) }
@@ -102,6 +107,7 @@ pub spec fn Shape.spells(self, expr: Expr, values: [Expr], names: [Text]) -> Boo
 spec fn has_shape(node: Node, expr: Expr, scope: [Text]) -> Bool {
   match node {
     :slot(slot) => has_type(expr, slot)
+      and if expr is :name(written) { refers_to(written, none, scope) }
     :repeat(item) => expr is :list(items)
       and items.size > 0
       and every each in items { has_shape(item, each, scope) }
@@ -262,6 +268,13 @@ pub spec fn is_marked_repeat(operator: Str, at: Int, marks: [Mark]) -> Bool {
   }
 }
 
+pub spec fn is_marked_name(operator: Str, at: Int, marks: [Mark]) -> Bool {
+  any mark in marks {
+    (mark is :name(marked, position) and marked == operator and position == at)
+      or (mark is :name_from(marked, first) and marked == operator and first <= at)
+  }
+}
+
 // Each step of a path picks an item, an argument or (if it's 0) a bind's body. This returns what's
 // at the first structural position that the path reaches, or none if it doesn't reach one. A list
 // that's marked as a repeat may differ in length, so a step past its end picks its last item.
@@ -292,7 +305,7 @@ spec fn structural_in(expr: Expr, path: [Size], marks: [Mark], is_repeat: Bool) 
 // Whether the shape has all of the expression's structural positions, as they're written, and
 // knows each name that they use.
 pub spec fn Shape.keeps(self, expr: Expr, marks: [Mark]) -> Bool {
-  follows_marks(@root, marks, false, false) and has_shape(@root, expr, [])
+  follows_marks(@root, marks, false, false, false) and has_shape(@root, expr, [])
 }
 
 // Whether some values follow the pattern and have the slots' types. So each constant has its slot's

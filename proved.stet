@@ -1,9 +1,9 @@
 // The package's promises, stated for its real functions. This file is only here for its proofs.
 
 import ./shapes {
-  Bindings, Expr, Extracted, Group, Mark, Template, Workload, adds_no_structure,
-  alike_means_one_shape, are_alike, extract, extracts_one_way, kept_alike, one_shape_means_alike,
-  still_alike, structural_at, template_follows_report,
+  Bindings, Expr, Extracted, Group, Mark, Template, Workload, adds_no_structure, is_constant,
+  lifts_no_names, alike_means_one_shape, are_alike, extract, extracts_one_way, kept_alike,
+  one_shape_means_alike, still_alike, structural_at, template_follows_report,
 }
 
 // Filling a shape with its extracted values and names restores the expression exactly.
@@ -30,7 +30,7 @@ pub fn share_a_shape(a: Expr, b: Expr, marks: [Mark], path: [Size]) -> Bool {
 
 // Expressions share a shape exactly when they differ only in the values of their literals, the
 // contents of their literal lists, the spelling of their local names, the types of their `any`
-// values and the lengths of their repeats.
+// values, the lengths of their repeats and their marked names that aren't local.
 pub fn have_one_shape(a: Expr, b: Expr, marks: [Mark]) -> Bool {
   claim result == are_alike(a, b, marks)
 
@@ -41,13 +41,24 @@ pub fn have_one_shape(a: Expr, b: Expr, marks: [Mark]) -> Bool {
   of_a.shape == of_b.shape
 }
 
-// Adding any-type and repeat marks never splits a group.
+// Adding any-type, repeat and name marks never splits a group.
 pub fn stay_together(a: Expr, b: Expr, marks: [Mark], more: [Mark]) -> Bool {
   claim if adds_no_structure(marks, more) { result }
 
   if not have_one_shape(a, b, marks) { return true }
   proof if adds_no_structure(marks, more) { still_alike(a, b, marks, more) }
   have_one_shape(a, b, more)
+}
+
+// Without a name mark, no name is ever handed out as a value, or in one.
+pub fn values_of(expr: Expr, marks: [Mark]) -> List<Expr> {
+  spec has_name_mark = any mark in marks { mark is :name(_, _) | :name_from(_, _) }
+
+  claim has_name_mark or every value in result { is_constant(value) }
+
+  extracted = extract(expr, marks)
+  proof if not has_name_mark { lifts_no_names(expr, extracted, marks) }
+  extracted.bindings.values
 }
 
 // Filling never gives an expression of some other shape, and it puts in just what it was given.

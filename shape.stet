@@ -131,8 +131,8 @@ fn lift(
     and (old lifted.names).is_prefix_of(lifted.names)
   claim has_shape(result, expr, scope.names)
   claim holds(result, expr, lifted.values, old lifted.values.size, lifted.names)
-  claim follows_marks(result, marks, is_any, false)
-  claim (result is :slot(_)) == is_constant(expr)
+  claim follows_marks(result, marks, is_any, false, is_name)
+  claim (result is :slot(slot) and slot is not :name) == is_constant(expr)
   claim is_numbered(result, old lifted.names.size)
   claim lifted.values.size == old lifted.values.size + slots_in(result)
   claim lifted.names.size == old lifted.names.size + binds_in(result)

@@ -3,46 +3,68 @@
 part of shapes
 
 // Part of an expression, with the names of the binds around it and what the marks say of it.
-spec data Place { expr: Expr, scope: List<Text>, marks: List<Mark>, is_any: Bool, is_repeat: Bool }
+spec data Place {
+  expr: Expr,
+  scope: List<Text>,
+  marks: List<Mark>,
+  is_any: Bool,
+  is_repeat: Bool,
+  is_name: Bool,
+}
 
 spec fn top(expr: Expr, marks: [Mark]) -> Place {
-  Place { expr, scope: [], marks, is_any: false, is_repeat: false }
+  Place { expr, scope: [], marks, is_any: false, is_repeat: false, is_name: false }
 }
 
 // Steps into an item, an argument or a bind's body.
 spec fn Place.child(self, at: Int) -> Place {
   match @expr {
-    :list(items) if 0 <= at < items.size => Place { ..self, expr: items[at], is_repeat: false }
+    :list(items) if 0 <= at < items.size => Place {
+      ..self,
+      expr: items[at],
+      is_repeat: false,
+      is_name: false,
+    }
     :call(operator, arguments) if 0 <= at < arguments.size => {
       Place {
         ..self,
         expr: arguments[at],
         is_any: @is_any or is_marked_any(operator, at, @marks),
         is_repeat: is_marked_repeat(operator, at, @marks),
+        is_name: is_marked_name(operator, at, @marks),
       }
     }
-    :bind(local, body) => Place { ..self, expr: body, scope: @scope + [local], is_repeat: false }
+    :bind(local, body) => Place {
+      ..self,
+      expr: body,
+      scope: @scope + [local],
+      is_repeat: false,
+      is_name: false,
+    }
     else => self
   }
 }
 
 // Whether the marks say the same of both.
 spec fn Place.stands_as(self, other: Place) -> Bool {
-  @marks == other.marks and @is_any == other.is_any and @is_repeat == other.is_repeat
+  @marks == other.marks
+    and @is_any == other.is_any
+    and @is_repeat == other.is_repeat
+    and @is_name == other.is_name
 }
 
 // Whether the node is this place's shape, in the form that the marks ask for.
 spec fn Place.fills(self, node: Node) -> Bool {
-  has_shape(node, @expr, @scope) and follows_marks(node, @marks, @is_any, @is_repeat)
+  has_shape(node, @expr, @scope) and follows_marks(node, @marks, @is_any, @is_repeat, @is_name)
 }
 
 spec fn Place.is_like(self, other: Place) -> Bool {
-  alike_in(@expr, @scope, other.expr, other.scope, @marks, @is_any, @is_repeat)
+  alike_in(@expr, @scope, other.expr, other.scope, @marks, @is_any, @is_repeat, @is_name)
 }
 
 proof fn only_slots_are_constant(node: Node, place: Place) {
   require place.fills(node)
-  claim is_constant(place.expr) == (node is :slot(_))
+  claim is_constant(place.expr) == (node is :slot(slot) and slot is not :name)
 
   if node is :list(nodes) and place.expr is :list(items) {
     prove every at, child in nodes { is_constant(items[at]) == (child is :slot(_)) } by {
@@ -58,7 +80,7 @@ proof fn binds_are_counted(node: Node, place: Place) {
   claim binds_a_name(place.expr, place.marks) == (binds_in(node) > 0)
 
   match (node, place.expr) {
-    (:slot(_), _) => constant_binds_nothing(place.expr, place.marks)
+    (:slot(_), :literal(_) | :list(_)) => constant_binds_nothing(place.expr, place.marks)
     (:repeat(item), :list(items)) => {
       prove every at, each in items { not binds_a_name(each, place.marks) } by {
         binds_are_counted(item, place.child(at))
@@ -100,7 +122,7 @@ proof fn one_node_means_alike(node: Node, a: Place, b: Place) {
   require a.fills(node), b.fills(node), a.stands_as(b)
   claim a.is_like(b)
 
-  // a is a constant just if the node is a slot.
+  // a is a constant just if the node is a slot, and not one for a name.
   only_slots_are_constant(node, a)
 
   // The same holds for b, so either both are constants or neither is.
@@ -116,7 +138,9 @@ proof fn one_node_means_alike(node: Node, a: Place, b: Place) {
     :repeat(item) if a.expr is :list(xs) and b.expr is :list(ys) => {
       binds_are_counted(node, a)
       prove every i, x in xs {
-        every j, y in ys { alike_in(x, a.scope, y, b.scope, a.marks, a.is_any, false) }
+        every j, y in ys {
+          alike_in(x, a.scope, y, b.scope, a.marks, a.is_any, false, false)
+        }
       } by {
         one_node_means_alike(item, a.child(i), b.child(j))
       }
@@ -263,7 +287,7 @@ proof fn same_type(node: Node, a: [SlotType], b: [SlotType], first: Int, slot: I
   }
 }
 
-// Expressions that are alike stay alike when any-type and repeat marks are added.
+// Expressions that are alike stay alike when any-type, repeat and name marks are added.
 pub proof fn still_alike(a: Expr, b: Expr, marks: [Mark], more: [Mark]) {
   require are_alike(a, b, marks), adds_no_structure(marks, more)
   claim are_alike(a, b, more)
@@ -276,6 +300,7 @@ proof fn still_like(expr: Expr, a: Place, remarked: Place, b: Place) {
   require a.expr == expr, remarked.expr == expr, a.scope == remarked.scope
   require adds_no_structure(a.marks, remarked.marks)
   require (remarked.is_any or not a.is_any) and (remarked.is_repeat or not a.is_repeat)
+  require remarked.is_name or not a.is_name
   require a.is_like(b)
   claim remarked.is_like(b)
 
@@ -284,8 +309,8 @@ proof fn still_like(expr: Expr, a: Place, remarked: Place, b: Place) {
       still_binds(expr, a.marks, remarked.marks)
       prove every i, x in xs {
         every j, y in ys {
-          if alike_in(x, a.scope, y, b.scope, a.marks, a.is_any, false) {
-            alike_in(x, a.scope, y, b.scope, remarked.marks, remarked.is_any, false)
+          if alike_in(x, a.scope, y, b.scope, a.marks, a.is_any, false, false) {
+            alike_in(x, a.scope, y, b.scope, remarked.marks, remarked.is_any, false, false)
           }
         }
       } by {

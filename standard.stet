@@ -9,25 +9,34 @@ pub spec fn Extracted.is_from(self, expr: Expr, marks: [Mark]) -> Bool {
 }
 
 pub spec fn Shape.is_standard(self, marks: [Mark]) -> Bool {
-  follows_marks(@root, marks, false, false)
+  follows_marks(@root, marks, false, false, false)
     and is_numbered(@root, 0)
     and binds_in(@root) == @name_count
 }
 
-// Whether just the marked arguments are structural, just the marked slots are of any type, and
-// every list of constants has been folded, as has every marked list that can be a repeat.
-spec fn follows_marks(node: Node, marks: [Mark], is_any: Bool, is_repeat: Bool) -> Bool {
+// Whether just the marked arguments are structural, just the marked slots are of any type, just
+// the marked names that aren't local are slots, and every list of constants has been folded, as has
+// every marked list that can be a repeat.
+spec fn follows_marks(
+  node: Node,
+  marks: [Mark],
+  is_any: Bool,
+  is_repeat: Bool,
+  is_name: Bool,
+) -> Bool {
   match node {
+    :slot(:name) => is_name
     :slot(slot) => if is_any { slot is :any } else { is_plain(slot) }
     :repeat(item) => is_repeat
       and item is not :slot(_)
       and binds_in(item) == 0
-      and follows_marks(item, marks, is_any, false)
-    :name(_) | :local(_) => true
+      and follows_marks(item, marks, is_any, false, false)
+    :name(_) => not is_name
+    :local(_) => true
     :structural(_, _) => false  // Only a marked argument may be one.
     :list(nodes) => (any child in nodes { child is not :slot(_) })
       and not (is_repeat and binds_in(node) == 0 and every child in nodes { child == nodes[0] })
-      and every child in nodes { follows_marks(child, marks, is_any, false) }
+      and every child in nodes { follows_marks(child, marks, is_any, false, false) }
     :call(operator, nodes) => every at, child in nodes {
       if is_marked(operator, at, marks) {
         is_kept_whole(child)
@@ -37,10 +46,11 @@ spec fn follows_marks(node: Node, marks: [Mark], is_any: Bool, is_repeat: Bool) 
           marks,
           is_any or is_marked_any(operator, at, marks),
           is_marked_repeat(operator, at, marks),
+          is_marked_name(operator, at, marks),
         )
       }
     }
-    :bind(_, inner) => follows_marks(inner, marks, is_any, false)
+    :bind(_, inner) => follows_marks(inner, marks, is_any, false, false)
   }
 }
 
@@ -52,7 +62,7 @@ spec fn child_follows_marks(
   marks: [Mark],
   is_any: Bool,
 ) -> Bool {
-  called = operator else return follows_marks(node, marks, is_any, false)
+  called = operator else return follows_marks(node, marks, is_any, false, false)
   if is_marked(called, at, marks) {
     is_kept_whole(node)
   } else {
@@ -61,6 +71,7 @@ spec fn child_follows_marks(
       marks,
       is_any or is_marked_any(called, at, marks),
       is_marked_repeat(called, at, marks),
+      is_marked_name(called, at, marks),
     )
   }
 }

@@ -15,9 +15,6 @@
 These hold under every mix of marks.
 
 ## Other rules that a user would notice
-- A name mark makes a slot of the type `name` of an argument that's a name and isn't local. It has no effect on any other argument, and doesn't reach inside a call or a list.
-- A `name` slot takes only a name, and no other slot takes one. It can be constant, equal to another slot, or one of the slots of a repeat's item. A template prints a constant one as the name itself.
-- A structural mark wins over a name mark, on the same argument or around it. An any-type mark doesn't change a `name` slot's type.
 - A structural position that only the longer of two batches has doesn't keep them apart, so `[limit(1)]` and `[limit(1), limit(1)]` share `repeat(limit({1}))`. Every item of both has to have the same thing there.
 - A template prints a constant repeat as its items, as in `insert(t, [[1, now()]])`. One that varies prints with its own item shape, even if it shares its parameter with a slot that takes fewer values. Every other slot that varies prints with its parameter's type.
 - A wrong value anywhere inside nested repeats is refused at the outermost one's slot. A repeat's type prints as the value that it takes, as in `[[int, text], ...]`.

@@ -36,7 +36,7 @@ demo/main.stet is a longer example, with local names.
 | `null`, `bool`, `int`, `float`, `text`, `custom` | Make a literal. `custom("date", "2027-01-08")` is for a type of your own. |
 | `name`, `list`, `call`, `bind` | Make the rest of a tree. `bind("x", body)` makes `x` local to `body`, so `let x = 1 in x` is `call("let", [int(1), bind("x", name("x"))])`. |
 | `extract(expr, marks)` | Returns the `shape`, and the `bindings`: a value for each slot and a name for each `bind`. Shapes can be compared, and be a Map's keys. |
-| `shape.fill(bindings)` | Puts an expression together. It fails on a wrong count or type, or a name that would change what another refers to. |
+| `shape.fill(bindings)` | Puts an expression together. It fails on a wrong count or type, a name that would change what another refers to, or a `name` slot's value that would be local there. |
 | `Workload(marks)`, `add(expr)` | Groups expressions as they come, and returns each one's group id. It keeps a summary of each shape, and not the expressions. |
 | `workload.groups()`, `group(id)` | Report each group's `shape`, `count`, `constant_slots`, `equal_slots`, `any_slots`, `repeats` and `template`, the largest group first. |
 | `template.fits(expr)`, `extract(expr)`, `fill(bindings)`, `parameters()` | Use the tighter template, where constant slots hold their values and equal slots share a parameter. |
@@ -53,8 +53,9 @@ A mark names an operator and a position, counting from 0, as in `:argument("limi
 | `:argument` | `:arguments_from` | Structural: the whole argument stays in the shape as it's written. |
 | `:any_type` | `:any_type_from` | Every slot for a literal or a literal list in it, however deep, has the type `any`. |
 | `:repeat` | `:repeat_from` | If it's a list whose items all have the same shape, it's one slot, whatever its length. |
+| `:name` | `:name_from` | If it's a name that isn't local, it's a slot of the type `name`. |
 
-One argument may be both of any type and a repeat. A structural mark wins over both: on the same argument, inside it or around it.
+One argument may have several of the last three. A structural mark wins over them all: on the same argument, inside it or around it.
 
 **Marking a local name as structural doesn't fix the value that's bound to it.** `let p = 2 in round(x, p)` and `let p = 3 in round(x, p)` share a shape even if round's places are marked. To keep them apart, mark the `let`'s value too.
 
@@ -67,6 +68,12 @@ One argument may be both of any type and a repeat. A structural mark wins over b
 - The mark has no effect on a literal list (including `[]`), an argument that isn't a list, a list whose items differ in shape, or a list that has a `bind` outside its structural positions.
 - A group's `repeats` gives the fewest and the most items of each. A repeat is constant, or equal to another slot, by its whole value, and the slots inside it aren't reported.
 
+**Names.** Under `:name("select", 0)`, `select(orders_1, =(id, 7))` and `select(orders_2, =(id, 8))` share `select($0:name, =(id, $1:int))`. The first one's values are `name("orders_1")` and `int(7)`.
+- The mark has no effect on a local name, or on an argument that isn't a name. It doesn't reach inside a call or a list, so mark each place where the name is used.
+- A `name` slot takes only a name, and no other slot takes one, even under an any-type mark. A name that a `bind` around the slot would capture fails with `captured`.
+- It can be constant, equal to another slot, or one of the slots of a repeat's item. Names are equal if they're spelled exactly alike, and a template prints a constant one as the name itself.
+- A name of any spelling fills the slot. If it comes from outside, check that it's one that you allow.
+
 The types and lengths that were seen don't limit what a template fits. Where slots of different types share a parameter, it takes only the values that all of them take.
 
 ## What's proved
@@ -75,9 +82,10 @@ These hold for every expression, set of marks and workload, for calls that retur
 Shapes:
 - Filling a shape with its extracted values and names succeeds, and restores the expression exactly.
 - Expressions that differ at a structural position never share a shape. Where two repeats differ in length, the extra items of one are compared with the last item of the other.
-- Expressions share a shape exactly when they differ only in the values of their literals, the contents of their literal lists, the spelling of their local names, the types of their `any` values and the lengths of their repeats. Their structural positions have to be written alike, with each name there referring to the same `bind`, or to none.
-- Adding any-type or repeat marks never splits a group.
-- If filling a shape succeeds, the result has that shape under the same marks, and extracting it gives back just the values and names that were put in. So no value has the wrong type, and no name is captured or left unbound, even at a structural position.
+- Expressions share a shape exactly when they differ only in the values of their literals, the contents of their literal lists, the spelling of their local names, the types of their `any` values, the lengths of their repeats and the names in their `name` slots. Their structural positions have to be written alike, with each name there referring to the same `bind`, or to none.
+- Adding any-type, repeat or name marks never splits a group.
+- Without a name mark, every value that's extracted is a literal or a literal list, and never a name.
+- If filling a shape succeeds, the result has that shape under the same marks, and extracting it gives back just the values and names that were put in. So no value has the wrong type, and no name is captured or left unbound, even at a structural position or in a `name` slot.
 
 Reports:
 - `groups()` has one group for each shape that was added, and no others. The largest comes first, and ties are in the order that they were first seen.
@@ -109,4 +117,4 @@ A small query takes about 2 µs to add. Time is linear in an expression's size, 
 
 The calls recurse, so an expression's depth is limited by the stack, and overflowing it is a panic. 50,000 levels work in a native program, and a browser's stack holds far fewer. Limit the depth in your parser if the input is untrusted.
 
-test/scale.stet runs 200,000 queries, 50,000 shapes, a batch of 100,000 rows and single expressions of 200,000 nodes. test/time.stet puts a time limit on expressions that are both deep and wide, and tests/memory.tests puts a memory limit on lopsided ones.
+test/scale.stet runs 200,000 queries, 50,000 shapes, a batch of 100,000 rows, a statement over 64 shards and single expressions of 200,000 nodes. test/time.stet puts a time limit on expressions that are both deep and wide, and tests/memory.tests puts a memory limit on lopsided ones.

@@ -77,12 +77,16 @@ One argument may have several of the last three. A structural mark wins over the
 The types and lengths that were seen don't limit what a template fits. Where slots of different types share a parameter, it takes only the values that all of them take.
 
 ## What's proved
-These hold for every expression, set of marks and workload, for calls that return. proved.stet states the main ones, in terms that are defined in meaning.stet, alike.stet and truth.stet.
+These hold for every expression, set of marks and workload, as long as the call finishes. proved.stet states the main ones, in terms that are defined in meaning.stet, alike.stet and truth.stet.
 
 Shapes:
 - Filling a shape with its extracted values and names succeeds, and restores the expression exactly.
-- Expressions that differ at a structural position never share a shape. Where two repeats differ in length, the extra items of one are compared with the last item of the other.
-- Expressions share a shape exactly when they differ only in the values of their literals, the contents of their literal lists, the spelling of their local names, the types of their `any` values, the lengths of their repeats and the names in their `name` slots. Their structural positions have to be written alike, with each name there referring to the same `bind`, or to none.
+- Expressions that differ at a structural position never share a shape. Repeats of different lengths can still share one, if every item of both has the same thing there.
+- Expressions share a shape exactly when their structural positions are written alike, each name there refers to the same `bind` (or to none), and elsewhere they differ only in:
+  - the values of their literals, but not their types, so `x = 1`, `x = 1.5` and `x = null` are three shapes
+  - the contents of their literal lists
+  - the spelling of their local names
+  - what the marks let vary: the types in `any` slots, the lengths of repeats and the names in `name` slots.
 - Adding any-type, repeat or name marks never splits a group.
 - Without a name mark, every value that's extracted is a literal or a literal list, and never a name.
 - If filling a shape succeeds, the result has that shape under the same marks, and extracting it gives back just the values and names that were put in. So no value has the wrong type, and no name is captured or left unbound, even at a structural position or in a `name` slot.
@@ -94,13 +98,13 @@ Reports:
 
 Templates:
 - The template of the group that an expression joined fits it, whatever is added before or after.
-- A template fits an expression exactly when it has the group's shape, the reported constants, and equal values in the reported equal slots.
+- A template fits an expression exactly when it has the group's shape, the reported constants, and equal values in the reported equal slots. So a slot that has varied takes any value of its type. That includes any name in a `name` slot, and any values inside a repeat, even where they never changed.
 - A template's parameters are numbered from left to right, by where each first appears. Each one's type takes exactly the values that all of its slots take.
 - A template restores every expression that it fits. If filling it succeeds, it fits the result, and extracts just the values and names that were put in.
 
 Refusals and panics:
 - When a shape or a template refuses bindings, it gives the right counts, or the first value of the wrong type and the type that was wanted. If the counts and types are right, it can only refuse a name.
-- No index in the package's own code is out of range, and no `never` in it is reached.
+- The package's own code never uses an index that's out of range, or reaches a line that it marks as impossible.
 
 The proofs rely on what Stet's standard library claims of its lists, Maps, Sets and sort. They don't rule out running out of stack or memory (see Size). A count that passes 2^63 - 1 is checked at run time, and panics.
 

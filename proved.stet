@@ -1,9 +1,9 @@
 // The package's promises, stated for its real functions. This file is only here for its proofs.
 
 import ./shapes {
-  Bindings, Expr, Extracted, Group, Mark, Template, Workload, adds_no_structure, is_constant,
-  lifts_no_names, alike_means_one_shape, are_alike, extract, extracts_one_way, kept_alike,
-  one_shape_means_alike, still_alike, structural_at, template_follows_report,
+  Bindings, Expr, Extracted, Group, Mark, Template, Workload, adds_no_structure, depth_of,
+  is_constant, lifts_no_names, alike_means_one_shape, are_alike, extract, extracts_one_way,
+  kept_alike, one_shape_means_alike, still_alike, structural_at, template_follows_report,
 }
 
 // Filling a shape with its extracted values and names restores the expression exactly.
@@ -73,16 +73,16 @@ pub fn fill_then_extract(expr: Expr, marks: [Mark], bindings: Bindings) -> Bool 
 }
 
 // A tightened template fits every expression in its group, and restores it exactly, whatever was
-// added before or after it.
+// added or refused before or after it.
 pub fn add_then_refill(edit workload: Workload, expr: Expr, later: [Expr]) -> Expr? {
-  claim succeeds and result == expr
+  claim if depth_of(expr) <= workload.depth_limit { succeeds and result == expr }
 
   extracted = extract(expr, workload.marks)
   id = workload.add(expr)
   for other in later {
     invariant workload.marks == old workload.marks and workload.covers(id, extracted)
 
-    workload.add(other)
+    _ = workload.add(other) catch _ { continue }
   }
 
   group = try workload.group(id)
@@ -90,13 +90,16 @@ pub fn add_then_refill(edit workload: Workload, expr: Expr, later: [Expr]) -> Ex
   group.template.fill(try group.template.extract(expr))
 }
 
-// What `extract` makes of each expression of a workload, and the workload's report.
+// What `extract` makes of each expression that a workload took, and the workload's report.
 pub data Reported { added: List<Extracted>, groups: List<Group> }
 
-// The report on any workload is true, and each expression is in just one of its groups.
-pub fn report_on(exprs: [Expr], marks: [Mark]) -> Reported {
-  claim result.added.size == exprs.size
-  claim every at, expr in exprs { result.added[at] == extract(expr, marks) }
+// The report on any workload is true. Each expression that's within the limit is in just one of its
+// groups, and the others leave no trace.
+pub fn report_on(exprs: [Expr], marks: [Mark], depth_limit: Int) -> Reported {
+  spec within = exprs.filter(expr => depth_of(expr) <= depth_limit)
+
+  claim result.added.size == within.size
+  claim every at, expr in within { result.added[at] == extract(expr, marks) }
 
   claim every group in result.groups { group.is_true_of(result.added) }
   claim every extracted in result.added {
@@ -107,11 +110,11 @@ pub fn report_on(exprs: [Expr], marks: [Mark]) -> Reported {
     every j, other in result.groups { i == j or one.shape != other.shape }
   }
 
-  var workload = Workload(marks), added = List<Extracted>()
+  var workload = Workload(marks, depth_limit), added = List<Extracted>()
   for expr in exprs {
     invariant workload.marks == marks and workload.added == added
 
-    workload.add(expr)
+    _ = workload.add(expr) catch _ { continue }
     added.push(extract(expr, marks))
   }
 

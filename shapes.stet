@@ -6,7 +6,7 @@ pub module
 // Every index and sum is proved to be safe, apart from a group's count.
 must only panic explicitly
 
-part expr, marks, shape, repeat, fill, workload, variety, template, notation
+part expr, depth, marks, shape, repeat, fill, workload, variety, template, notation
 
 // These are only for the proofs.
 part meaning, alike, truth, standard, lemmas, sharing

@@ -5,6 +5,7 @@ part of shapes
 // It keeps a summary for each shape, and not the expressions, so it only grows with new shapes.
 pub type Workload {
   pub readonly marks: List<Mark>,
+  pub readonly depth_limit: Int,
   shared_marks: Frozen<List<Mark>>,  // Templates share this, so that groups don't each copy them.
   tallies: Map<Shape, Tally>,
   // What was extracted from each expression. This is only for claims, and is never stored.
@@ -69,18 +70,29 @@ pub data Group {
 
 pub data ConstantSlot { slot: Size, value: Expr }
 
-pub fn Workload.new(take marks: List<Mark> = []) -> Workload {
-  claim result.marks == marks and result.added == []
+// The default limit suits a native program. README.md gives one for builds with a smaller stack.
+pub fn Workload.new(take marks: List<Mark> = [], depth_limit: Int = 50_000) -> Workload {
+  claim result.marks == marks and result.depth_limit == depth_limit and result.added == []
 
-  Workload { marks, shared_marks: Frozen.of(marks), tallies: Map() }
+  Workload { marks, depth_limit, shared_marks: Frozen.of(marks), tallies: Map() }
 }
 
-// Returns the id of the group that `expr` joined.
-pub fn Workload.add(edit self, expr: Expr) -> ignorable Size {
-  claim @marks == old @marks
-  claim @added == old @added + [extract(expr, @marks)]
-  claim @covers(result, extract(expr, @marks))
-  claim @tallies.size == max(old @tallies.size, result + 1) and result <= old @tallies.size
+// Returns the id of the group that `expr` joined. It fails if `expr` is deeper than the limit.
+pub fn Workload.add(edit self, expr: Expr) -> ignorable Size fails DepthError {
+  claim fails == (depth_of(expr) > @depth_limit)
+  claim if fails DepthError(error) { error.limit == @depth_limit and identical(self, old self) }
+
+  // A refusal is no use if the stack has already overflowed.
+  claim before extract(given, _) { depth_of(given) <= old @depth_limit }
+
+  claim @marks == old @marks and @depth_limit == old @depth_limit
+  claim if succeeds {
+    @added == old @added + [extract(expr, @marks)]
+      and @covers(result, extract(expr, @marks))
+      and @tallies.size == max(old @tallies.size, result + 1)
+      and result <= old @tallies.size
+  }
+
   claim every id: Size {
     every earlier: Extracted {
       if (old self).covers(id, earlier) { @covers(id, earlier) }

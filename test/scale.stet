@@ -93,7 +93,7 @@ fn nested(depth: Int, take innermost: Expr, wrap: fn(Int, Expr) -> Expr) -> Expr
   expr
 }
 
-fn timed(title: Str, work: fn() fails shapes.FillError) {
+fn timed(title: Str, work: fn() fails shapes.FillError | shapes.DepthError) {
   start = Clock.monotonic()
   work()
   Console.print("{title}: {(Clock.monotonic() - start).ms()} ms")

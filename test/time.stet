@@ -10,7 +10,7 @@ const width = 200_000
 // `width` steps would need many seconds.
 const limits = tasks.Limits { cpu: :total(3s) }
 
-fn is_quick(title: Str, work: fn() -> Bool fails shapes.FillError) -> Bool {
+fn is_quick(title: Str, work: fn() -> Bool fails shapes.FillError | shapes.DepthError) -> Bool {
   is_right = tasks.isolated(limits, work) catch e {
     Log.line("{title}: {e}")
     return false

@@ -1,4 +1,4 @@
-import shapes { Expr, Workload, call, int, name }
+import shapes { DepthError, Expr, Workload, call, int, name }
 
 // or(or(a, 1), 1) is a chain of two.
 fn chain(length: Size) -> Expr {
@@ -16,6 +16,6 @@ test "a very long chain leaves the workload with what it had learned" {
   var workload = Workload()
   workload.add(chain(1))
   before = workload.groups()
-  workload.add(chain(each(1_000_000, 100_000)))
+  expect workload.add(chain(each(1_000_000, 100_000))) fails DepthError { limit: 50_000 }
   expect workload.groups() == before
 }

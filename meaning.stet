@@ -44,6 +44,36 @@ pub spec fn have_types(values: [Expr], slots: [SlotType]) -> Bool {
   values.size == slots.size and every at, value in values { has_type(value, slots[at]) }
 }
 
+// An expression with nothing inside it has depth 1. Any other is one deeper than the deepest thing
+// inside it.
+pub spec fn depth_of(expr: Expr) -> Int {
+  claim result >= 1
+
+  match expr {
+    :literal(_) | :name(_) => 1
+    :list(children) | :call(_, children) => 1 + greatest_depth(children, children.size)
+    :bind(_, body) => 1 + depth_of(body)
+  }
+}
+
+// The depth of the deepest of the first `count` expressions, or 0 if there are none.
+spec fn greatest_depth(exprs: [Expr], count: Int) -> Int {
+  require 0 <= count <= exprs.size
+  claim result >= 0 and every at in 0..count { depth_of(exprs[at]) <= result }
+  claim if count > 0 {
+    any at in 0..count { depth_of(exprs[at]) == result }
+  }
+
+  if count == 0 { return 0 }
+  max(greatest_depth(exprs, count - 1), depth_of(exprs[count - 1]))
+}
+
+// Whether the deepest of these has this depth.
+spec fn have_depth(exprs: [read Expr], depth: Int) -> Bool {
+  (every expr in exprs { depth_of(expr) <= depth })
+    and any expr in exprs { depth_of(expr) == depth }
+}
+
 // Whether `expr` uses this name outside every bind of it.
 pub spec fn is_free(spelling: Str, expr: Expr) -> Bool {
   match expr {

@@ -99,6 +99,8 @@ pub fn Workload.add(edit self, expr: Expr) -> ignorable Size fails DepthError {
     }
   }
 
+  if not is_within_depth(expr, @depth_limit) { fail DepthError { limit: @depth_limit } }
+
   Extracted { shape, bindings } = extract(expr, @marks)
   @added = proof_only(@added + [Extracted { shape, bindings }])
   if @tallies.position(shape) is some(id) {

@@ -3,7 +3,8 @@
 import shapes { Expr, Mark, Workload, bind, call, extract, int, list, name }
 import tasks
 
-const depth = 50_000  // README.md says that this many levels work.
+const depth = 50_000           // README.md says that this many levels work.
+const depth_limit = depth + 4  // There's a call above those levels, and up to three more below.
 const width = 200_000
 
 // Going through one expression takes some tens of milliseconds. A call that took `depth` times
@@ -75,7 +76,7 @@ fn every_call_is_quick(title: Str, expr: Expr, marks: [Mark]) -> Bool {
     extracted.shape.fill(extracted.bindings) == expr and "{expr}{extracted.shape}".size > width
   })
     and is_quick("{title}, in a workload", () => {
-      var workload = Workload(marks)
+      var workload = Workload(marks, depth_limit)
       for _ in 0..2 { workload.add(expr) }
       template = workload.groups()[0].template
       template.extract(expr) is some(bindings)

@@ -1,7 +1,7 @@
 # Notes
 
 ## Open questions about the spec
-- **May a `name` slot be filled with a name that's local there?** Decided: no, since the `bind` would capture it and the result would have another shape, against rule 6. Filling `#0 => select($0:name, #0)` with the value `t` and the local name `t` fails with `captured`, and not with `wrong_type`, since the same value is fine under another local name.
+None.
 
 ## Rules that must always hold
 1. Filling a shape with the values and names that were extracted gives my expression back exactly.
@@ -11,6 +11,7 @@
 5. The report is true and complete: each expression is counted once, and a slot is called constant, or equal to another, exactly when it was so in every expression of the group. Its types, counts and lengths are exactly those of the group's expressions.
 6. Filling never gives me an expression of some other shape. A value of the wrong type is refused, and so is a name that would change what another name refers to.
 7. Adding an any-type mark, a repeat mark or a name mark never splits a group.
+8. Under a limit that's safe for my build, no expression is deep enough to make adding it panic. Adding refuses exactly those that are over the limit, and a refusal changes nothing.
 
 These hold under every mix of marks.
 
@@ -28,6 +29,8 @@ These hold under every mix of marks.
 - `float` makes the same value of every NaN. To keep a NaN's sign and payload, build its `Float` from the bits.
 - A name refers to the innermost `bind` of its spelling. Any other name stays in the shape, unless a name mark makes a slot of it.
 - Filling reports the first fault that it finds. It checks the number of values, their types from the left, the number of names, and then each use of a name from the left, including those in `name` slots.
+- Filling a `name` slot with a name that's local there fails with `captured`, and not with `wrong_type`, since the same value is fine under another local name.
+- A limit on depth may be any Int. One below 1 refuses every expression.
 - Filling refuses a new name for a `bind` that a structural position refers to.
 - Printing escapes a text as JSON does, so Unicode's other control characters and its direction marks come out as they are. Every NaN prints as `NaN`.
 - A mark for an operator or a position that doesn't occur has no effect.

@@ -37,13 +37,38 @@ demo/main.stet is a longer example, with local names.
 | `name`, `list`, `call`, `bind` | Make the rest of a tree. `bind("x", body)` makes `x` local to `body`, so `let x = 1 in x` is `call("let", [int(1), bind("x", name("x"))])`. |
 | `extract(expr, marks)` | Returns the `shape`, and the `bindings`: a value for each slot and a name for each `bind`. Shapes can be compared, and be a Map's keys. |
 | `shape.fill(bindings)` | Puts an expression together. It fails on a wrong count or type, a name that would change what another refers to, or a `name` slot's value that would be local there. |
-| `Workload(marks)`, `add(expr)` | Groups expressions as they come, and returns each one's group id. It keeps a summary of each shape, and not the expressions. |
+| `Workload(marks, depth_limit)`, `add(expr)` | Groups expressions as they come, and returns each one's group id. It keeps a summary of each shape, and not the expressions. `add` fails on one that's too deep (see Depth). |
+| `is_within_depth(expr, limit)` | Says whether an expression is within a limit on depth, without adding it. |
 | `workload.groups()`, `group(id)` | Report each group's `shape`, `count`, `constant_slots`, `equal_slots`, `any_slots`, `repeats` and `template`, the largest group first. |
 | `template.fits(expr)`, `extract(expr)`, `fill(bindings)`, `parameters()` | Use the tighter template, where constant slots hold their values and equal slots share a parameter. |
 
 In print, `$0:int` is a slot, `#0` is a local name and `{…}` is a structural position. The notation is for people, and isn't read back.
 
 A template only knows what it has seen: in a group of one, every slot is constant. So look at `count` before you rely on it. Reports and templates hold real values from the workload, so take care where you log them.
+
+## Depth
+An expression with nothing inside it has depth 1, as `a`, `[]` and `now()` do. Any other is one deeper than the deepest thing inside it. Calls, binds and lists all count, even in a literal list or at a structural position.
+
+Adding an expression that's deeper than the workload's limit fails with `DepthError { limit }`, and leaves the workload just as it was. The limit is 50,000 unless you give one:
+
+```stet
+var workload = Workload(marks, depth_limit: 500)
+for query in queries {
+  _ = workload.add(query) catch e { Log.line("skipped a query: {e}") }
+}
+```
+Most calls recurse, and overflowing the stack is a panic, so choose a limit that's safe for your build:
+
+| Build | A safe limit |
+|-|-|
+| A native program, with its default stack of 64 MiB | 50,000 |
+| JavaScript or Wasm | 500. **The default isn't safe there.** |
+| Native code with less stack, as with `--stack` or in a library that another language calls | 500 for each MiB that's free |
+
+Under a safe limit you can add any expression, and use or print any report. `is_within_depth` is safe for any expression and any limit. No other call checks the depth, so if an expression comes from outside, ask `is_within_depth(expr, workload.depth_limit)` before you:
+- pass it to `extract`, `slot_type`, `template.fits` or `template.extract`
+- pass it as a value to `shape.fill` or `template.fill`. A list or a repeat's value can make the result deeper than either it or the shape, so ask about the result too.
+- print it, compare it with `==`, or use it as a key in a Map or a Set.
 
 ## Marks
 A mark names an operator and a position, counting from 0, as in `:argument("limit", 0)`. To mark one place in one expression, wrap it in an operator of your own and mark that.
@@ -92,6 +117,7 @@ Shapes:
 - If filling a shape succeeds, the result has that shape under the same marks, and extracting it gives back just the values and names that were put in. So no value has the wrong type, and no name is captured or left unbound, even at a structural position or in a `name` slot.
 
 Reports:
+- `add` refuses exactly the expressions that are deeper than the limit, before it starts to take them apart. The refusal gives the limit, and changes nothing. Below, an expression counts as added only if it wasn't refused.
 - `groups()` has one group for each shape that was added, and no others. The largest comes first, and ties are in the order that they were first seen.
 - A group's `count` is the number of expressions of its shape. `constant_slots` and `equal_slots` list just the slots that were constant, or equal, in all of them, in order and each once.
 - `any_slots` lists each `any` slot in order, with just the types that it held and how many expressions had each, most common first and then as first seen. `repeats` lists each repeat in order, with exactly its fewest and most items.
@@ -104,21 +130,21 @@ Templates:
 
 Refusals and panics:
 - When a shape or a template refuses bindings, it gives the right counts, or the first value of the wrong type and the type that was wanted. If the counts and types are right, it can only refuse a name.
+- `is_within_depth` gives the right answer, and never panics, however deep the expression is.
 - The package's own code never uses an index that's out of range, or reaches a line that it marks as impossible.
 
-The proofs rely on what Stet's standard library claims of its lists, Maps, Sets and sort. They don't rule out running out of stack or memory (see Size). A count that passes 2^63 - 1 is checked at run time, and panics.
+The proofs rely on what Stet's standard library claims of its lists, Maps, Sets and sort. They don't rule out running out of memory (see Size), or of stack in the calls that recurse (see Depth). A count that passes 2^63 - 1 is checked at run time, and panics.
 
 ## What's only tested
 - How everything prints, including the text of a refusal.
 - Which name a refusal is about, and whether it's called `captured` or `structural_name`.
 - The calls that make a tree, such as `int` and `bind`, and `Float.value`. The proofs start from the `Expr` that they return.
 - How much time and memory a call takes (see Size).
+- That 50,000 levels fit on a native program's stack, and 500 on that of JavaScript or Wasm. tests/stack.tests tries each way of nesting, but not in a browser. The figure for less stack comes from measuring by hand, where a level took at most 1.3 KB.
 
 In case a claim is itself wrong, tests also compare shapes and refusals with a model on random trees and marks, and reports with whole columns of values.
 
 ## Size
 A small query takes about 2 µs to add. Time is linear in an expression's size, however it nests, with one small exception: where marked lists are nested in each other and their items are nearly alike but not quite, a node may be compared up to log2(size) times. The worst such tree that was tried, of 12 million nodes, took less than twice as long as it did without marks. A batch of 100,000 rows of three columns takes about 70 ms to add. Each argument of a call is compared with each mark, so hundreds of marks make that several times slower. A workload never forgets a shape, so its memory grows with each new one, and with each new custom type that an `any` slot holds.
-
-The calls recurse, so an expression's depth is limited by the stack, and overflowing it is a panic. 50,000 levels work in a native program, and a browser's stack holds far fewer. Limit the depth in your parser if the input is untrusted.
 
 test/scale.stet runs 200,000 queries, 50,000 shapes, a batch of 100,000 rows, a statement over 64 shards and single expressions of 200,000 nodes. test/time.stet puts a time limit on expressions that are both deep and wide, and tests/memory.tests puts a memory limit on lopsided ones.

@@ -12,6 +12,7 @@ None.
 6. Filling never gives me an expression of some other shape. A value of the wrong type is refused, and so is a name that would change what another name refers to.
 7. Adding an any-type mark, a repeat mark or a name mark never splits a group.
 8. Under a limit that's safe for my build, no expression is deep enough to make adding it panic. Adding refuses exactly those that are over the limit, and a refusal changes nothing.
+9. Nothing that's printed holds a raw U+007F to U+009F, U+061C, U+200E, U+200F, U+2028 to U+202E or U+2066 to U+2069, and escaping them never makes two expressions or shapes print alike.
 
 These hold under every mix of marks.
 
@@ -32,7 +33,8 @@ These hold under every mix of marks.
 - Filling a `name` slot with a name that's local there fails with `captured`, and not with `wrong_type`, since the same value is fine under another local name.
 - A limit on depth may be any Int. One below 1 refuses every expression.
 - Filling refuses a new name for a `bind` that a structural position refers to.
-- Printing escapes a text as JSON does, so Unicode's other control characters and its direction marks come out as they are. Every NaN prints as `NaN`.
+- Every NaN prints as `NaN`.
+- `Log.line` quotes a mark or a `Bindings` as one text, as it does an expression.
 - A mark for an operator or a position that doesn't occur has no effect.
 - A template leaves local names free, even if every expression in its group used the same ones.
 - Groups of the same size are listed in the order that they were first seen.

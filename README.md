@@ -44,6 +44,8 @@ demo/main.stet is a longer example, with local names.
 
 In print, `$0:int` is a slot, `#0` is a local name and `{…}` is a structural position. The notation is for people, and isn't read back.
 
+Whatever the package prints has escapes for the characters that could disguise a line of a log. Those below U+0020 are escaped as in JSON, or as Stet does in a mark or in the names of `Bindings`. U+007F to U+009F, U+061C, U+200E, U+200F, U+2028 to U+202E and U+2066 to U+2069 print as in `\u202e`. The values themselves don't change, so a Text that you take out of one, such as `bindings.names[0]`, is yours to escape.
+
 A template only knows what it has seen: in a group of one, every slot is constant. So look at `count` before you rely on it. Reports and templates hold real values from the workload, so take care where you log them.
 
 ## Depth
@@ -136,7 +138,7 @@ Refusals and panics:
 The proofs rely on what Stet's standard library claims of its lists, Maps, Sets and sort. They don't rule out running out of memory (see Size), or of stack in the calls that recurse (see Depth). A count that passes 2^63 - 1 is checked at run time, and panics.
 
 ## What's only tested
-- How everything prints, including the text of a refusal.
+- How everything prints, including the text of a refusal. The escapes are tried on every character, in each type that's printed.
 - Which name a refusal is about, and whether it's called `captured` or `structural_name`.
 - The calls that make a tree, such as `int` and `bind`, and `Float.value`. The proofs start from the `Expr` that they return.
 - How much time and memory a call takes (see Size).

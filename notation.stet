@@ -20,8 +20,8 @@ Literal is Shown {
       :bool(value) => "{value}"
       :int(value) => "{value}"
       :float(value) => float_text(value.value())
-      :text(value) => json.quote(value)
-      :custom(type_name, spelling) => "{name_text(type_name)} {json.quote(spelling)}"
+      :text(value) => quoted(value)
+      :custom(type_name, spelling) => "{name_text(type_name)} {quoted(spelling)}"
     }
   }
 }
@@ -32,6 +32,29 @@ SlotType is Shown {
     var out = ""
     write_type(self, edit out)
     out
+  }
+}
+
+// Marks and bindings print as Stet would print them by their parts, but for the escapes. It quotes
+// a text that's in a tuple or a list.
+Mark is Shown {
+  fn text(self) -> Text {
+    escaped(match self {
+      :argument(operator, at) => "argument{(operator, at)}"
+      :arguments_from(operator, at) => "arguments_from{(operator, at)}"
+      :any_type(operator, at) => "any_type{(operator, at)}"
+      :any_type_from(operator, at) => "any_type_from{(operator, at)}"
+      :repeat(operator, at) => "repeat{(operator, at)}"
+      :repeat_from(operator, at) => "repeat_from{(operator, at)}"
+      :name(operator, at) => "name{(operator, at)}"
+      :name_from(operator, at) => "name_from{(operator, at)}"
+    })
+  }
+}
+
+Bindings is Shown {
+  fn text(self) -> Text {
+    "Bindings \{ values: {@values}, names: {escaped("{@names}")} }"
   }
 }
 
@@ -200,7 +223,7 @@ fn write_type(slot: SlotType, edit out: Text) {
     :int => out.add("int")
     :float => out.add("float")
     :text => out.add("text")
-    :custom(type_name) => out.add(json.quote(type_name))
+    :custom(type_name) => out.add(quoted(type_name))
     :list => out.add("list")
     :any => out.add("any")
     :name => out.add("name")
@@ -225,7 +248,7 @@ fn float_text(value: F64) -> Text {
 
 // A name that could be mistaken for a literal or for punctuation is quoted, as in `name"a b"`.
 fn name_text(spelling: Str) -> Text {
-  if is_plain_name(spelling) { spelling } else { "name{json.quote(spelling)}" }
+  if is_plain_name(spelling) { spelling } else { "name{quoted(spelling)}" }
 }
 
 fn is_plain_name(spelling: Str) -> Bool {
@@ -233,4 +256,25 @@ fn is_plain_name(spelling: Str) -> Bool {
   if spelling is "null" | "true" | "false" | "NaN" | "Infinity" { return false }
   allowed = if first.is_letter() or first == '_' { word_bytes } else { symbol_bytes }
   spelling.bytes.all(c => allowed.has(c))
+}
+
+fn quoted(words: Str) -> Text { escaped(json.quote(words)) }
+
+// `printed` has to be quoted already, with its backslashes doubled, or a character would look like
+// the text of its escape.
+fn escaped(take printed: Text) -> Text {
+  // Each such character starts with one of these bytes. Counting them is much faster than decoding.
+  if printed.bytes.count(byte => byte is 0x7f | 0xc2 | 0xd8 | 0xe2) == 0 { return printed }
+
+  var out = ""
+  for c in printed.chars {
+    if can_disguise_a_line(c) { out.add("\\u{Int(c).hex(4)}") } else { out.push_char(c) }
+  }
+
+  out
+}
+
+// The controls that quoting leaves raw, the line and paragraph separators, and the direction marks.
+fn can_disguise_a_line(c: Char) -> Bool {
+  Int(c) is 0x7f..=0x9f | 0x61c | 0x200e | 0x200f | 0x2028..=0x202e | 0x2066..=0x2069
 }

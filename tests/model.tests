@@ -3,11 +3,10 @@
 import random
 import shapes {
   Bindings, Expr, Extracted, FillError, Literal, Mark, SlotType, Workload, bind, extract, list,
-  name, slot_type,
 }
 import ./samples {
-  one_of, rebatched, resharded, sample_batches, sample_expr, sample_marks, sample_merging_mark,
-  sample_mixed_marks, sample_name, sample_name_mark, sample_value, sample_values, varied,
+  rebatched, resharded, sample_batches, sample_expr, sample_marks, sample_merging_mark,
+  sample_mixed_marks, sample_name, sample_name_mark, sample_of_type, varied,
 }
 
 fn is_constant(expr: Expr) -> Bool {
@@ -207,17 +206,6 @@ test "it holds where names differ too, and a name mark never splits a group" {
 }
 
 fn is_repeat_of_names(slot: SlotType) -> Bool { slot is :repeat(types) and types.has(:name) }
-
-fn sample_of_type(wanted: SlotType, edit rng: random.Rng) -> Expr {
-  match wanted {
-    :any => sample_value(edit rng)
-    :name => name(["c", "d"][rng.below(2)])  // No sample binds these.
-    :repeat(types) => list(List.filled_by(1 + rng.below(3), _ => {
-      list(types.map(inner => sample_of_type(inner, edit rng)))
-    }))
-    else => one_of(sample_values.filter(row => slot_type(row[0]) == wanted)[0], edit rng)
-  }
-}
 
 test "under every mix of marks, a shape and a template restore, and keep their shape when filled" {
   var rng = random.new(11), repeats = 0, repeat_parameters = 0

@@ -1,7 +1,9 @@
 // Random expressions from a tiny vocabulary, so that names clash and values repeat.
 
 import random { Rng }
-import shapes { Expr, Mark, bind, bool, call, custom, float, int, list, name, null, text }
+import shapes {
+  Expr, Mark, SlotType, bind, bool, call, custom, float, int, list, name, null, slot_type, text,
+}
 
 pub fn sample_name(edit rng: Rng) -> Text { ["a", "b", "A"][rng.below(3)] }
 
@@ -67,6 +69,17 @@ pub fn one_of(exprs: [Expr], edit rng: Rng) -> Expr { exprs[rng.below(exprs.size
 
 pub fn sample_value(edit rng: Rng) -> Expr {
   one_of(sample_values[rng.below(sample_values.size)], edit rng)
+}
+
+pub fn sample_of_type(wanted: SlotType, edit rng: Rng) -> Expr {
+  match wanted {
+    :any => sample_value(edit rng)
+    :name => name(["c", "d"][rng.below(2)])  // No sample binds these.
+    :repeat(types) => list(List.filled_by(1 + rng.below(3), _ => {
+      list(types.map(inner => sample_of_type(inner, edit rng)))
+    }))
+    else => one_of(sample_values.filter(row => slot_type(row[0]) == wanted)[0], edit rng)
+  }
 }
 
 pub fn sample_expr(edit rng: Rng, depth: Int = 4) -> Expr {

@@ -13,12 +13,13 @@ None.
 7. Adding an any-type mark, a repeat mark or a name mark never splits a group.
 8. Under a limit that's safe for my build, no expression is deep enough to make adding it panic. Adding refuses exactly those that are over the limit, and a refusal changes nothing.
 9. Nothing that's printed holds a raw U+007F to U+009F, U+061C, U+200E, U+200F, U+2028 to U+202E or U+2066 to U+2069, and escaping them never makes two expressions or shapes print alike.
+10. The types that a template prints are the types that it takes.
 
 These hold under every mix of marks.
 
 ## Other rules that a user would notice
 - A structural position that only the longer of two batches has doesn't keep them apart, so `[limit(1)]` and `[limit(1), limit(1)]` share `repeat(limit({1}))`. Every item of both has to have the same thing there.
-- A template prints a constant repeat as its items, as in `insert(t, [[1, now()]])`. One that varies prints with its own item shape, even if it shares its parameter with a slot that takes fewer values. Every other slot that varies prints with its parameter's type.
+- A template prints a constant repeat as its items, as in `insert(t, [[1, now()]])`. One that varies prints as its item's shape.
 - A wrong value anywhere inside nested repeats is refused at the outermost one's slot. A repeat's type prints as the value that it takes, as in `[[int, text], ...]`.
 - An `any` slot's report counts each custom type by its own name, and every literal list as `list`.
 - A list's slot isn't typed by its items, so `[]`, `[1, 2]` and `["a", null]` all fill a slot of type `list`.

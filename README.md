@@ -101,7 +101,7 @@ One argument may have several of the last three. A structural mark wins over the
 - It can be constant, equal to another slot, or one of the slots of a repeat's item. Names are equal if they're spelled exactly alike, and a template prints a constant one as the name itself.
 - A name of any spelling fills the slot. If it comes from outside, check that it's one that you allow.
 
-The types and lengths that were seen don't limit what a template fits. Where slots of different types share a parameter, it takes only the values that all of them take.
+The types and lengths that were seen don't limit what a template fits. Where slots of different types share a parameter, it takes only the values that all of them take. A template prints the types that it takes, even inside a repeat, so a slot that its shape prints as `row($0:any)` may be `row($0:int)` there.
 
 ## What's proved
 These hold for every expression, set of marks and workload, as long as the call finishes. proved.stet states the main ones, in terms that are defined in meaning.stet, alike.stet and truth.stet.
@@ -138,7 +138,7 @@ Refusals and panics:
 The proofs rely on what Stet's standard library claims of its lists, Maps, Sets and sort. They don't rule out running out of memory (see Size), or of stack in the calls that recurse (see Depth). A count that passes 2^63 - 1 is checked at run time, and panics.
 
 ## What's only tested
-- How everything prints, including the text of a refusal. The escapes are tried on every character, in each type that's printed.
+- How everything prints, including the text of a refusal. The escapes are tried on every character, in each type that's printed, and random templates' printed types are compared with their parameters.
 - Which name a refusal is about, and whether it's called `captured` or `structural_name`.
 - The calls that make a tree, such as `int` and `bind`, and `Float.value`. The proofs start from the `Expr` that they return.
 - How much time and memory a call takes (see Size).

@@ -307,7 +307,7 @@ proof fn constant_has_no_structure(expr: Expr, path: [Size], marks: [Mark], is_r
 }
 
 proof fn template_can_be_printed(template: Template, types: [SlotType]) {
-  require types.size == template.pattern.first_slots.size
+  require all_keep_repeats(types, template.pattern.sources, template.shape.slots)
   claim Filling.sources(template.pattern.sources, types).suits(template.shape.root, 0)
 
   prove every row: List<Expr> {

@@ -428,15 +428,38 @@ spec fn stays_in_range(node: Node, depth: Int, name_count: Int) -> Bool {
 // Whether there's something to print in each of the node's slots, from `first` on.
 spec fn Filling.suits(self, node: Node, first: Int) -> Bool {
   match self {
-    :own_types => true
+    :types(types) => any own: List<SlotType> {
+      has_slots(node, own, first)
+        and own.size == types.size
+        and every slot, taken in types { keeps_repeats(taken, own[slot]) }
+    }
     :values(values) => accepts(node, values, first)
-    :sources(sources, types) => any row: List<Expr> {
+    :sources(sources, types) => (any row: List<Expr> {
       accepts(node, row, first) and row.size == sources.size and every slot, source in sources {
-        match source {
-          :constant(value) => row[slot] == value
-          :parameter(parameter) => parameter < types.size
-        }
+        if source is :constant(value) { row[slot] == value }
       }
+    })
+      and any own: List<SlotType> {
+        has_slots(node, own, first) and all_keep_repeats(types, sources, own)
+      }
+  }
+}
+
+// Whether `taken` has a repeat of the same width wherever `own` has one.
+spec fn keeps_repeats(taken: SlotType, own: SlotType) -> Bool {
+  claim if taken == own { result }
+
+  :repeat(own_types) = own else return true
+  taken is :repeat(types)
+    and types.size == own_types.size
+    and every at, inner in own_types { keeps_repeats(types[at], inner) }
+}
+
+// The same, for the type of each slot's parameter.
+spec fn all_keep_repeats(types: [SlotType], sources: [Source], own: [SlotType]) -> Bool {
+  own.size == sources.size and every slot, source in sources {
+    if source is :parameter(parameter) {
+      parameter < types.size and keeps_repeats(types[parameter], own[slot])
     }
   }
 }

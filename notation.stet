@@ -59,7 +59,7 @@ Bindings is Shown {
 }
 
 Shape is Shown {
-  fn text(self) -> Text { @text_with(:own_types) }
+  fn text(self) -> Text { @text_with(:types(@slots)) }
 }
 
 Template is Shown {
@@ -72,7 +72,7 @@ Template is Shown {
 
 // What to print in a node's slots.
 type Filling =
-  | own_types
+  | types([SlotType])
   | values([Expr])
   | sources([Source], [SlotType])  // The types are those of the parameters.
 
@@ -147,27 +147,29 @@ fn Printer.write_slot(edit self, node: Node, filling: Filling, slot: Int) {
   claim @scope == old @scope
 
   match filling {
-    :own_types => match node {
-      :repeat(item) => @write_repeat(item, slot)
-      :slot(own) => @out.add("${slot}:{own}")
-      else => never
-    }
+    :types(types) => @write_typed(node, slot, types[slot])
     :values(values) => @write_value(node, values[slot])
     :sources(sources, types) => match sources[slot] {
       :constant(value) => @write_value(node, value)
-      :parameter(parameter) if node is :repeat(item) => @write_repeat(item, parameter)
-      :parameter(parameter) => @out.add("${parameter}:{types[parameter]}")
+      :parameter(parameter) => @write_typed(node, parameter, types[parameter])
     }
   }
 }
 
-fn Printer.write_repeat(edit self, item: Node, number: Int) {
-  proved require @can_write(item)
+// The types all come from `taken`, since a template may take fewer values than the node's own do.
+fn Printer.write_typed(edit self, node: Node, number: Int, taken: SlotType) {
+  proved require @can_write(node)
+  proved require if node is :repeat(item) {
+    taken is :repeat(types) and Filling.types(types).suits(item, 0)
+  }
+
   claim @scope == old @scope
 
+  :repeat(item) = node else return @out.add("${number}:{taken}")
+  :repeat(types) = taken else never
   var next = 0
   @out.add("${number}:repeat(")
-  @write(item, :own_types, edit next)
+  @write(item, :types(types), edit next)
   @out.add(")")
 }
 

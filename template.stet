@@ -18,9 +18,12 @@ pub fn Template.parameters(self) -> List<SlotType> {
     }
   }
 
+  claim all_keep_repeats(result, @pattern.sources, @shape.slots)
+
   var types = @pattern.first_slots.map(slot => @shape.slots[slot])
   for slot, source in @pattern.sources {
     invariant every parameter, wanted in types { @is_narrowed(wanted, parameter, slot) }
+    invariant all_keep_repeats(types, @pattern.sources[..slot], @shape.slots[..slot])
 
     if source is :parameter(parameter) and types[parameter] != @shape.slots[slot] {
       types[parameter] = common_type(types[parameter], @shape.slots[slot])
@@ -34,6 +37,10 @@ fn common_type(a: SlotType, b: SlotType) -> SlotType {
   proved require any value: Expr { has_type(value, a) and has_type(value, b) }
   claim every value: Expr {
     has_type(value, result) == (has_type(value, a) and has_type(value, b))
+  }
+
+  claim every own: SlotType {
+    if keeps_repeats(a, own) or keeps_repeats(b, own) { keeps_repeats(result, own) }
   }
 
   match (a, b) {

@@ -207,8 +207,8 @@ test "a parameter that two repeats share takes only the entries that both take" 
 
   expect template.parameters() == [:repeat([:int, :text])]
   expect "{template}"
-    == "g(insert(t, $0:repeat([row($0:any), $1:text])), "
-      + "insert(t, $0:repeat([$0:int, row($1:any)])), $0:[[int, text], ...])"
+    == "g(insert(t, $0:repeat([row($0:int), $1:text])), "
+      + "insert(t, $0:repeat([$0:int, row($1:text)])), $0:[[int, text], ...])"
   expect template.fits(template.fill(Bindings { values: [list([list([int(9), text("")])])] }))
 
   entry = each(list([null(), text("")]), list([int(9), null()]))

@@ -1,6 +1,6 @@
 // No call may take much longer on a deep expression than on a flat one of the same size.
 
-import shapes { Expr, Mark, Workload, bind, call, extract, int, list, name }
+import shapes { Expr, Mark, Workload, bind, call, extract, int, list, name, text }
 import tasks
 
 const depth = 50_000           // README.md says that this many levels work.
@@ -122,6 +122,32 @@ fn shared_repeats_are_quick() -> Bool {
   })
 }
 
+// Two nests of repeats with the same value, so the any slots of one print with the other's types.
+fn deep_shared_repeats_are_quick() -> Bool {
+  is_quick("nested repeats that share a parameter", () => {
+    var workload = Workload(merging_marks, depth_limit)
+    for n in 0..2 {
+      workload.add(call("both", ["top", "g"].map(operator => {
+        var expr = list(List.filled_by(width / 4, _ => call(operator, [int(n)])))
+        for _ in 1..depth / 2 {
+          expr = list(ending_with([], call("f", ending_with([], expr))))
+        }
+
+        call("f", ending_with([], expr))
+      })))
+    }
+
+    printed = "{workload.groups()[0].template}"
+    printed.contains("top($0:int)") and not printed.contains("any")
+  })
+}
+
+fn escapes_are_quick() -> Bool {
+  is_quick("a long text of direction marks", () => {
+    "{text("a\u{202e}".repeat(width))}" == "\"{`a\u202e`.repeat(width)}\""
+  })
+}
+
 fn main() -> u8 {
   var results: List<Bool> = [nested_lists_are_quick(), nested_binds_are_quick()]
   for nesting in nestings {
@@ -140,7 +166,9 @@ fn main() -> u8 {
   )
   results.push(every_call_is_quick("nearly alike items", nearly_alike(17, 0), merging_marks))
   results.push(shared_repeats_are_quick())
+  results.push(deep_shared_repeats_are_quick())
   results.push(name_slots_are_quick())
+  results.push(escapes_are_quick())
 
   if results.has(false) { 1 } else { 0 }
 }

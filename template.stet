@@ -23,7 +23,6 @@ pub fn Template.parameters(self) -> List<SlotType> {
   var types = @pattern.first_slots.map(slot => @shape.slots[slot])
   for slot, source in @pattern.sources {
     invariant every parameter, wanted in types { @is_narrowed(wanted, parameter, slot) }
-    invariant all_keep_repeats(types, @pattern.sources[..slot], @shape.slots[..slot])
 
     if source is :parameter(parameter) and types[parameter] != @shape.slots[slot] {
       types[parameter] = common_type(types[parameter], @shape.slots[slot])

@@ -1,4 +1,5 @@
 # Reviews
+Each review describes the commit that it names. Gaps 4, 6, 7 and 11 have since been dealt with, as README.md says.
 
 ## 2027-01-09, at dc71a28
 **No bug was found.**

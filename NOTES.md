@@ -18,24 +18,16 @@ None.
 These hold under every mix of marks.
 
 ## Other rules that a user would notice
-- A structural position that only the longer of two batches has doesn't keep them apart, so `[limit(1)]` and `[limit(1), limit(1)]` share `repeat(limit({1}))`. Every item of both has to have the same thing there.
-- A template prints a constant repeat as its items, as in `insert(t, [[1, now()]])`. One that varies prints as its item's shape.
-- A wrong value anywhere inside nested repeats is refused at the outermost one's slot. A repeat's type prints as the value that it takes, as in `[[int, text], ...]`.
-- An `any` slot's report counts each custom type by its own name, and every literal list as `list`.
-- A list's slot isn't typed by its items, so `[]`, `[1, 2]` and `["a", null]` all fill a slot of type `list`.
-- A local name at a structural position isn't standardized. Its spelling and the `bind` that it refers to are part of the shape.
-- Two slots that never vary, and hold the same value, are reported both as constant and as equal.
-- A list of literal lists, such as the rows of an insert, is a literal list too. A list with anything else in it keeps its length unless it's a repeat, and its literals get slots of their own.
-- `null` is a type of its own, so `x = null` and `x = 1` have different shapes unless the slot is of any type.
-- Values are equal only if they're written alike. Floats are compared by their bits, lists in order, and custom literals by their spelling. Names and operators are case-sensitive.
-- `float` makes the same value of every NaN. To keep a NaN's sign and payload, build its `Float` from the bits.
+- A list of literal lists, such as the rows of an insert, is a literal list too, and its slot isn't typed by its items, so `[]`, `[1, 2]` and `["a", null]` all fill a slot of type `list`. A list with anything else in it keeps its length unless it's a repeat, and its literals get slots of their own.
 - A name refers to the innermost `bind` of its spelling. Any other name stays in the shape, unless a name mark makes a slot of it.
-- Filling reports the first fault that it finds. It checks the number of values, their types from the left, the number of names, and then each use of a name from the left, including those in `name` slots.
-- Filling a `name` slot with a name that's local there fails with `captured`, and not with `wrong_type`, since the same value is fine under another local name.
-- A limit on depth may be any Int. One below 1 refuses every expression.
-- Filling refuses a new name for a `bind` that a structural position refers to.
-- Every NaN prints as `NaN`.
-- `Log.line` quotes a mark or a `Bindings` as one text, as it does an expression.
-- A mark for an operator or a position that doesn't occur has no effect.
+- A local name at a structural position isn't standardized. Its spelling and the `bind` that it refers to are part of the shape, so filling refuses a new name for that `bind`.
 - A template leaves local names free, even if every expression in its group used the same ones.
-- Groups of the same size are listed in the order that they were first seen.
+- A mark for an operator or a position that doesn't occur has no effect.
+- Values are equal only if they're written alike. Floats are compared by their bits, lists in order, and custom literals by their spelling. Operators are case-sensitive, as names are.
+- `float` makes the same value of every NaN. To keep a NaN's sign and payload, build its `Float` from the bits. Every NaN prints as `NaN`.
+- Two slots that never vary, and hold the same value, are reported both as constant and as equal.
+- An `any` slot's report counts each custom type by its own name, and every literal list as `list`.
+- Filling reports the first fault that it finds. It checks the number of values, their types from the left, the number of names, and then each use of a name from the left, including those in `name` slots. A wrong value anywhere inside nested repeats is refused at the outermost one's slot.
+- A template prints a constant repeat as its items, as in `insert(t, [[1, now()]])`, and one that varies as its item's shape. A repeat's type prints as the value that it takes, as in `[[int, text], ...]`.
+- `Log.line` quotes a mark or a `Bindings` as one text, as it does an expression.
+- A limit on depth may be any Int. One below 1 refuses every expression.

@@ -1,17 +1,6 @@
-import shapes {
-  Bindings, Expr, Mark, Shape, Workload, bind, call, extract, float, int, list, name, null, text,
-}
+import shapes { Bindings, Mark, Workload, bind, call, extract, float, int, list, name, null, text }
+import ./helpers { g, limit, marks, row, shape_of }
 import ./samples { sample_values }
-
-const marks: List<Mark> = [:any_type_from("row", 0), :argument("limit", 0)]
-
-fn shape_of(expr: Expr) -> Shape { extract(expr, marks).shape }
-
-fn row(values: List<Expr>) -> Expr { call("row", values) }
-
-fn g(value: Expr) -> Expr { call("g", [value]) }
-
-fn limit(value: Expr) -> Expr { call("limit", [value]) }
 
 test "values of different types share a shape, and a name doesn't" {
   var workload = Workload(marks)

@@ -1,14 +1,7 @@
 import random
-import shapes {
-  DepthError, Expr, Mark, Workload, bind, call, extract, int, is_within_depth, list, name,
-}
+import shapes { DepthError, Expr, Workload, bind, call, extract, int, is_within_depth, list, name }
+import ./helpers { f, g, marks }
 import ./samples { sample_batches, sample_expr, sample_mixed_marks }
-
-const marks: List<Mark> = [:any_type_from("row", 0), :repeat("insert", 1), :argument("limit", 0)]
-
-fn f(value: Expr) -> Expr { call("f", [value]) }
-
-fn g(value: Expr) -> Expr { call("g", [value]) }
 
 // or(or(a, 1), 1) is a chain of two.
 fn chain(length: Size) -> Expr {

@@ -5,8 +5,7 @@ import shapes {
   Bindings, Expr, FillError, Literal, Mark, SlotType, Workload, bind, call, custom, extract, list,
   name, text,
 }
-
-const marks: List<Mark> = [:any_type_from("row", 0), :repeat("insert", 1), :argument("limit", 0)]
+import ./helpers { marks }
 
 test "texts, names, custom types and spellings print with escapes, and keep their characters" {
   words = text("a\u{202e}b\u{2028}c\u{9b}d")

@@ -58,7 +58,7 @@ type Slots = constant | equal | paired | unrelated
 const width = 1000
 
 // The value in `long_slot`, if there is one, is about as large as all the others together.
-fn row(kind: ValueKind, slots: Slots, number: Int, long_slot: Int?) -> Expr {
+fn wide_call(kind: ValueKind, slots: Slots, number: Int, long_slot: Int?) -> Expr {
   call("f", List.filled_by(width, slot => {
     tag = match slots {
       :constant => 0
@@ -77,7 +77,7 @@ test "memory stays in proportion, wherever one value is much longer than the res
   long_row = each(0..3)
   long_slot = each(0, width - 1)
   rows = List.filled_by(3, number => {
-    row(kind, slots, number, if number == long_row { long_slot } else { none })
+    wide_call(kind, slots, number, if number == long_row { long_slot } else { none })
   })
 
   tasks.isolated(limits, () => use_everything([], rows[..2], rows[2]))

@@ -2,7 +2,7 @@
 
 import random
 import shapes {
-  Bindings, Expr, Extracted, FillError, Literal, Mark, SlotType, Workload, bind, extract, list,
+  Bindings, Expr, Extracted, FillError, Literal, Mark, SlotType, Workload, bind, extract,
 }
 import ./samples {
   rebatched, resharded, sample_batches, sample_expr, sample_marks, sample_merging_mark,

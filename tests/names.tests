@@ -1,19 +1,8 @@
 import shapes {
-  AnySlot, Bindings, ConstantSlot, Expr, FillError, Group, Mark, RepeatSlot, Shape, TypeCount,
-  Workload, bind, call, custom, extract, int, list, name, null, slot_type, text,
+  AnySlot, Bindings, ConstantSlot, Expr, FillError, Mark, RepeatSlot, TypeCount, Workload, bind,
+  call, custom, extract, int, list, name, null, slot_type, text,
 }
-
-const marks: List<Mark> = [
-  :name("select", 0),
-  :name_from("join", 0),
-  :any_type_from("row", 0),
-  :repeat("insert", 1),
-  :argument("limit", 0),
-]
-
-fn shape_of(expr: Expr) -> Shape { extract(expr, marks).shape }
-
-fn select(source: Expr, wanted: Expr = int(1)) -> Expr { call("select", [source, wanted]) }
+import ./helpers { group_of, insert, marks, row, select, shape_of }
 
 // select(source, =(column, id))
 fn lookup(source: Str, id: Int, column: Str = "id") -> Expr {
@@ -21,8 +10,6 @@ fn lookup(source: Str, id: Int, column: Str = "id") -> Expr {
 }
 
 fn join(sources: List<Text>) -> Expr { call("join", sources.map(source => name(source))) }
-
-fn row(value: Expr) -> Expr { call("row", [value]) }
 
 test "one statement makes one group, whichever shard it reads" {
   var workload = Workload(marks)
@@ -57,7 +44,7 @@ test "no other slot takes a name" {
   values: List<Expr> = [name("orders_9"), each(name("total"), list([name("total")]))]
   expect shape_of(lookup("orders_1", 7)).fill(Bindings { values }) fails :wrong_type(1, :int)
   expect shape_of(select(name("a"), list([]))).fill(Bindings { values }) fails :wrong_type(1, :list)
-  expect shape_of(row(select(name("a")))).fill(Bindings { values }) fails :wrong_type(1, :any)
+  expect shape_of(row([select(name("a"))])).fill(Bindings { values }) fails :wrong_type(1, :any)
   expect slot_type(values[1]) is none
 }
 
@@ -99,7 +86,7 @@ test "a structural mark wins on the same argument, and around it" {
 }
 
 test "an any-type mark doesn't change a name slot's type" {
-  expect "{shape_of(row(select(name("a"))))}" == "row(select($0:name, $1:any))"
+  expect "{shape_of(row([select(name("a"))]))}" == "row(select($0:name, $1:any))"
 
   both = marks + [Mark.any_type_from("join", 0)]
   expect "{extract(call("join", [name("a"), text("a")]), both).shape}" == "join($0:name, $1:any)"
@@ -109,12 +96,6 @@ test "one argument may have a name mark and a repeat mark" {
   both = marks + [Mark.repeat_from("join", 0)]
   expr = call("join", [name("a"), list([name("b"), name("b")]), list([name("b"), name("c")])])
   expect "{extract(expr, both).shape}" == "join($0:name, $1:repeat(b), [b, c])"
-}
-
-fn group_of(exprs: List<Expr>) -> Group {
-  var workload = Workload(marks)
-  for expr in exprs { expect workload.add(expr) == 0 }
-  workload.groups()[0]
 }
 
 test "a name slot can be constant, or equal to another" {
@@ -149,14 +130,12 @@ test "a template refuses a local name that would capture its constant or its par
 }
 
 test "a report gives the types seen for an any slot, and not for a name slot" {
-  expect group_of([row(select(name("a")))]).any_slots
+  expect group_of([row([select(name("a"))])]).any_slots
     == [AnySlot { slot: 1, types: [TypeCount { slot_type: :int, count: 1 }] }]
 }
 
-fn insert(items: List<Expr>) -> Expr { call("insert", [name("t"), list(items)]) }
-
 // A repeat's value that has just one entry.
-fn only(entry: List<Expr>) -> Expr { list([list(entry)]) }
+fn one_entry(values: List<Expr>) -> Expr { list([list(values)]) }
 
 test "a name slot can be one of the slots of a repeat's item" {
   expr = insert([select(name("a"), int(1)), select(name("b"), int(2))])
@@ -166,9 +145,9 @@ test "a name slot can be one of the slots of a repeat's item" {
   expect "{extracted.bindings.values}" == "[[[a, 1], [b, 2]]]"
   expect shape.fill(extracted.bindings) == expr
 
-  expect "{shape.fill(Bindings { values: [only([name("c"), int(3)])] })}"
+  expect "{shape.fill(Bindings { values: [one_entry([name("c"), int(3)])] })}"
     == "insert(t, [select(c, 3)])"
-  wrong = each(only([text("c"), int(3)]), only([name("c"), name("d")]))
+  wrong = each(one_entry([text("c"), int(3)]), one_entry([name("c"), name("d")]))
   expect shape.fill(Bindings { values: [wrong] }) fails :wrong_type(0, :repeat([:name, :int]))
 }
 
@@ -190,11 +169,11 @@ test "a repeat of names is reported, and a constant one prints as its items" {
 
 test "two repeats of names can share a parameter" {
   template = group_of(["a", "b"].map(source => call("g", [
-    insert([row(select(name(source)))]),
+    insert([row([select(name(source))])]),
     insert([select(name(source))]),
   ]))).template
 
   expect template.parameters() == [:repeat([:name, :int])]
-  expect "{template.fill(Bindings { values: [only([name("c"), int(3)])] })}"
+  expect "{template.fill(Bindings { values: [one_entry([name("c"), int(3)])] })}"
     == "g(insert(t, [row(select(c, 3))]), insert(t, [select(c, 3)]))"
 }

@@ -1,24 +1,5 @@
-import shapes {
-  Bindings, Expr, FillError, Mark, Shape, Template, Workload, bind, call, extract, int, list, name,
-  null, text,
-}
-
-const marks: List<Mark> = [:any_type_from("row", 0), :repeat("insert", 1), :argument("limit", 0)]
-
-fn shape_of(expr: Expr) -> Shape { extract(expr, marks).shape }
-
-fn insert(items: List<Expr>, into: Str = "t") -> Expr { call("insert", [name(into), list(items)]) }
-
-fn f(value: Expr) -> Expr { call("f", [value]) }
-
-fn row(value: Expr) -> Expr { call("row", [value]) }
-
-fn limit(value: Expr) -> Expr { call("limit", [value]) }
-
-fn now() -> Expr { call("now", []) }
-
-// insert(t, [[1, now()], [2, now()], …])
-fn batch(ids: List<Int>) -> Expr { insert(ids.map(id => list([int(id), now()]))) }
+import shapes { Bindings, Expr, FillError, Mark, bind, call, extract, int, list, name, null, text }
+import ./helpers { batch, f, group_of, insert, limit, marks, now, row, shape_of }
 
 // [[1], [2], …]
 fn entries(ids: List<Int>) -> Expr { list(ids.map(id => list([int(id)]))) }
@@ -63,9 +44,10 @@ test "a refusal says what a repeat takes" {
 
 test "the items have to have one shape, under all the marks" {
   expect "{shape_of(insert([f(int(1)), f(null())]))}" == "insert(t, [f($0:int), f($1:null)])"
-  expect "{shape_of(insert([row(int(1)), row(null())]))}" == "insert(t, $0:repeat(row($0:any)))"
+  expect "{shape_of(insert([row([int(1)]), row([null()])]))}" == "insert(t, $0:repeat(row($0:any)))"
   expect "{shape_of(insert([now(), now(), name("x")]))}" == "insert(t, [now(), now(), x])"
-  expect "{shape_of(row(insert([f(int(1)), f(null())])))}" == "row(insert(t, $0:repeat(f($0:any))))"
+  expect "{shape_of(row([insert([f(int(1)), f(null())])]))}"
+    == "row(insert(t, $0:repeat(f($0:any))))"
 }
 
 test "repeats of different items are different shapes, even if they take the same values" {
@@ -158,40 +140,34 @@ test "an item may hold a repeat of its own" {
   expect extracted.shape.fill(Bindings { values: [empty_inside] }) fails :wrong_type(0, _)
 }
 
-fn template_of(exprs: List<Expr>) -> Template {
-  var workload = Workload(marks)
-  for expr in exprs { expect workload.add(expr) == 0 }
-  workload.groups()[0].template
-}
-
 test "a template fits batches of lengths that it hasn't seen" {
-  template = template_of([batch([1]), batch([2, 3, 4])])
+  template = group_of([batch([1]), batch([2, 3, 4])]).template
   expect "{template}" == "insert(t, $0:repeat([$0:int, now()]))"
   expect template.extract(batch([5, 6, 7, 8])) == Bindings { values: [entries([5, 6, 7, 8])] }
   expect template.fill(Bindings { values: [entries([5, 6, 7, 8])] }) == batch([5, 6, 7, 8])
 }
 
 test "a repeat is constant only by its whole value, and then prints as its items" {
-  constant = template_of([batch([1, 2]), batch([1, 2])])
+  constant = group_of([batch([1, 2]), batch([1, 2])]).template
   expect "{constant}" == "insert(t, [[1, now()], [2, now()]])"
   expect constant.fill(Bindings {}) == batch([1, 2]) and not constant.fits(batch([1]))
 
-  expect template_of([batch([1]), batch([1, 1])]).fits(batch([2]))
+  expect group_of([batch([1]), batch([1, 1])]).template.fits(batch([2]))
 }
 
 test "a constant repeat prints its local names, structural positions and inner repeats" {
   inner = insert([1, 2].map(n => call("g", [name("x"), int(n), limit(int(3))])), "u")
-  expect "{template_of([bind("x", call("g", [insert([inner]), int(4)]))])}"
+  expect "{group_of([bind("x", call("g", [insert([inner]), int(4)]))]).template}"
     == `#0 => g(insert(t, [insert(u, [g(#0, 1, limit({3})), g(#0, 2, limit({3}))])]), 4)`
 }
 
 test "a parameter that a repeat shares with a list or an any slot takes only the repeat's values" {
   is_any = each(false, true)
   is_first = each(false, true)
-  template = template_of([1, 2].map(n => {
-    other = if is_any { row(entries([n])) } else { entries([n]) }
+  template = group_of([1, 2].map(n => {
+    other = if is_any { row([entries([n])]) } else { entries([n]) }
     call("g", if is_first { [batch([n]), other] } else { [other, batch([n])] })
-  }))
+  })).template
 
   expect template.parameters() == [:repeat([:int])]
   expect template.fits(template.fill(Bindings { values: [entries([3, 4])] }))
@@ -199,11 +175,11 @@ test "a parameter that a repeat shares with a list or an any slot takes only the
 }
 
 test "a parameter that two repeats share takes only the entries that both take" {
-  template = template_of([1, 2].map(n => call("g", [
-    insert([list([row(int(n)), text("a")])]),
-    insert([list([int(n), row(text("a"))])]),
+  template = group_of([1, 2].map(n => call("g", [
+    insert([list([row([int(n)]), text("a")])]),
+    insert([list([int(n), row([text("a")])])]),
     list([list([int(n), text("a")])]),
-  ])))
+  ]))).template
 
   expect template.parameters() == [:repeat([:int, :text])]
   expect "{template}"

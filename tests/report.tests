@@ -1,14 +1,13 @@
 import random
-import shapes { Bindings, ConstantSlot, Expr, Group, Workload, call, float, int, list }
+import shapes { Bindings, ConstantSlot, Expr, Group, call, float, int, list }
+import ./helpers { group_of }
 import ./samples { one_of, sample_values }
 
-fn group_of(rows: [List<Expr>]) -> Group {
-  var workload = Workload()
-  for row in rows { expect workload.add(call("f", row)) == 0 }
-  workload.group(0) else panic("no rows")
+fn group_of_rows(rows: [List<Expr>]) -> Group {
+  group_of(rows.map(row => call("f", row)), under: [])
 }
 
-fn group_of_ints(rows: List<List<Int>>) -> Group { group_of(rows.map(row => row.map(int))) }
+fn group_of_ints(rows: List<List<Int>>) -> Group { group_of_rows(rows.map(row => row.map(int))) }
 
 test "slots that never vary and slots that are always equal are reported" {
   group = group_of_ints([[1, 7, 1, 3], [2, 7, 2, 2], [5, 7, 5, 4]])
@@ -35,14 +34,14 @@ test "lists are compared item by item, and floats by their bits" {
   nan = float(0.0 / 0.0)
   up = list([int(1), int(2)])
   down = list([int(2), int(1)])
-  group = group_of([[up, up, up, nan, float(0.0)], [down, up, down, nan, float(-0.0)]])
+  group = group_of_rows([[up, up, up, nan, float(0.0)], [down, up, down, nan, float(-0.0)]])
   expect group.constant_slots.map(constant => constant.slot) == [1, 3]
   expect group.equal_slots == [[0, 2]]
 }
 
 test "a slot of any type can be constant, or equal to another" {
   value = sample_values[each(0..sample_values.size)][0]
-  group = group_of([[value, int(8), value], [value, int(9), value]])
+  group = group_of_rows([[value, int(8), value], [value, int(9), value]])
   expect group.constant_slots == [ConstantSlot { slot: 0, value }, ConstantSlot { slot: 2, value }]
   expect group.equal_slots == [[0, 2]]
 }
@@ -72,7 +71,7 @@ fn expect_report_of(rows: [List<Expr>]) {
     if same.size > 1 and same[0] == slot { sets.push(same) }
   }
 
-  group = group_of(rows)
+  group = group_of_rows(rows)
   expect group.count == rows.size
   expect group.constant_slots == constants
   expect group.equal_slots == sets
@@ -118,7 +117,8 @@ test "a template fits just the rows that keep to the report" {
   for _ in 0..2000 {
     choices = sample_choices(edit rng, 6)
     usual = choices.map(values => one_of(values, edit rng))
-    group = group_of(List.filled_by(1 + rng.below(6), _ => sample_row(usual, choices, edit rng)))
+    group =
+      group_of_rows(List.filled_by(1 + rng.below(6), _ => sample_row(usual, choices, edit rng)))
 
     row = sample_row(usual, choices, edit rng)
     keeps_to_it = group.constant_slots.all(constant => row[constant.slot] == constant.value)

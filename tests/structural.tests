@@ -1,8 +1,5 @@
-import shapes { Bindings, Expr, Mark, Shape, bind, call, extract, float, int, list, name }
-
-const marks: List<Mark> = [:argument("round", 1), :arguments_from("order_by", 1)]
-
-fn shape_of(expr: Expr) -> Shape { extract(expr, marks).shape }
+import shapes { Bindings, Expr, Mark, bind, call, extract, float, int, list, name }
+import ./helpers { shape_of }
 
 fn round(places: Expr) -> Expr { call("round", [float(1.25), places]) }
 

@@ -2,24 +2,11 @@
 
 import random
 import shapes {
-  AnySlot, ConstantSlot, Expr, Group, Mark, RepeatSlot, SlotType, TypeCount, Workload, call, custom,
-  float, int, list, name, null, slot_type, text,
+  AnySlot, ConstantSlot, Expr, Group, RepeatSlot, SlotType, TypeCount, call, custom, float, int,
+  list, null, slot_type, text,
 }
+import ./helpers { batch, group_of, insert, row }
 import ./samples { one_of, sample_values }
-
-const marks: List<Mark> = [:any_type_from("row", 0), :repeat("insert", 1)]
-
-fn group_of(exprs: List<Expr>) -> Group {
-  var workload = Workload(marks)
-  for expr in exprs { expect workload.add(expr) == 0 }
-  workload.groups()[0]
-}
-
-fn row(values: List<Expr>) -> Expr { call("row", values) }
-
-fn insert(items: List<Expr>) -> Expr { call("insert", [name("t"), list(items)]) }
-
-fn batch(ids: List<Int>) -> Expr { insert(ids.map(id => list([int(id), call("now", [])]))) }
 
 fn types_seen(group: Group) -> List<Text> {
   group.any_slots.map(each => {

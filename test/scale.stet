@@ -1,5 +1,6 @@
 // Runs large workloads and large expressions through every call. It panics on a wrong answer.
 import shapes { Expr, Mark, Workload, bind, call, extract, float, int, list, name, null, text }
+import /tests/deep { moved_in, nested }
 
 fn verify(holds: Bool, what: Str) {
   if not holds { panic("{what}") }
@@ -87,12 +88,6 @@ fn large_expressions(make: fn(Int) -> Expr) {
   verify(["{expr}", "{extracted.shape}", "{template}"].all(line => line.size > 0), "not printed")
 }
 
-fn nested(depth: Int, take innermost: Expr, wrap: fn(Int, Expr) -> Expr) -> Expr {
-  var expr = innermost
-  for level in 0..depth { expr = wrap(level, expr) }
-  expr
-}
-
 fn timed(title: Str, work: fn() fails shapes.FillError | shapes.DepthError) {
   start = Clock.monotonic()
   work()
@@ -147,11 +142,15 @@ fn main() {
   })
 
   timed("{depth} nested calls", () => {
-    large_expressions(seed => nested(depth, int(0), (_, inner) => call("or", [inner, int(seed)])))
+    large_expressions(seed => {
+      nested(depth, int(0), (_, inner) => call("or", moved_in(inner, after: [int(seed)])))
+    })
   })
 
   timed("{depth} nested lists", () => {
-    large_expressions(seed => nested(depth, name("x"), (_, inner) => list([int(seed), inner])))
+    large_expressions(seed => {
+      nested(depth, name("x"), (_, inner) => list(moved_in(inner, before: [int(seed)])))
+    })
   })
 
   timed("{depth} nested binds", () => {

@@ -1,7 +1,8 @@
 // No call may take much longer on a deep expression than on a flat one of the same size.
 
-import shapes { Expr, Mark, Workload, bind, call, extract, int, list, name, text }
+import shapes { Expr, Mark, Workload, call, extract, int, list, name, text }
 import tasks
+import /tests/deep { Layer, layered, moved_in, nested }
 
 const depth = 50_000           // README.md says that this many levels work.
 const depth_limit = depth + 4  // There's a call above those levels, and up to three more below.
@@ -21,53 +22,41 @@ fn is_quick(title: Str, work: fn() -> Bool fails shapes.FillError | shapes.Depth
   is_right
 }
 
-// A list literal would copy `last`.
-fn ending_with(take items: List<Expr>, take last: Expr) -> List<Expr> {
-  items.push(last)
-  items
-}
-
 fn nested_lists_are_quick() -> Bool {
-  var expr = list(List.filled_by(width, int) + [name("x")])
-  for _ in 0..depth { expr = list(ending_with([], expr)) }
+  bottom = list(List.filled_by(width, int) + [name("x")])
+  expr = nested(depth, bottom, (_, inner) => list(moved_in(inner)))
   is_quick("a name at the end of nested lists", () => extract(expr).shape.slots.size == width)
 }
 
+fn inside_binds(take bottom: Expr) -> Expr {
+  nested(depth, bottom, (level, inner) => layered([:bind], level, inner))
+}
+
 fn nested_binds_are_quick() -> Bool {
-  var expr = list(List.filled_by(width, n => name("c{n % 10_000}")))
-  for level in 0..depth { expr = bind("v{level}", expr) }
+  expr = inside_binds(list(List.filled_by(width, n => name("c{n % 10_000}"))))
   is_quick("columns inside nested binds", () => extract(expr).shape.name_count == depth)
 }
 
 fn name_slots_are_quick() -> Bool {
-  var expr = call("join", List.filled_by(width, n => name("c{n % 10_000}")))
-  for level in 0..depth { expr = bind("v{level}", expr) }
+  expr = inside_binds(call("join", List.filled_by(width, n => name("c{n % 10_000}"))))
   every_call_is_quick("name slots inside nested binds", expr, [:name_from("join", 0)])
 }
 
-// What the levels of a deep expression are, and what the long list at its bottom holds.
-type Level = call | list | bind
+// What the long list at the bottom of a deep expression holds.
 type Bottom = literals | literals_then_name | columns | locals
 
-const nestings: List<List<Level>> = [[:call], [:list], [:bind], [:call, :list, :bind]]
+const nestings: List<List<Layer>> = [[:call("f")], [:list], [:bind], [:call("f"), :list, :bind]]
 
-fn deep_and_wide(nesting: [Level], bottom: Bottom) -> Expr {
-  var expr = list(List.filled_by(width, n => match bottom {
+fn deep_and_wide(nesting: [Layer], bottom: Bottom) -> Expr {
+  wide = list(List.filled_by(width, n => match bottom {
     :literals => int(n)
     :literals_then_name => if n < width - 1 { int(n) } else { name("x") }
     :columns => name("c{n % depth}")
     :locals => name("v{n % depth}")
   }))
 
-  for level in 0..depth {
-    expr = match nesting[level % nesting.size] {
-      :call => call("f", ending_with([int(level)], expr))
-      :list => list(ending_with([int(level)], expr))
-      :bind => bind("v{level}", expr)
-    }
-  }
-
-  call("top", ending_with([], expr))
+  expr = nested(depth, wide, (level, inner) => layered(nesting, level, inner, before: [int(level)]))
+  call("top", moved_in(expr))
 }
 
 fn every_call_is_quick(title: Str, expr: Expr, marks: [Mark]) -> Bool {
@@ -90,12 +79,12 @@ const merging_marks: List<Mark> = [:any_type("top", 0), :repeat_from("f", 0)]
 // A repeat at every other level, around one long batch. With `other`, no level but the last has
 // items of one shape.
 fn nested_repeats(other: [Expr]) -> Expr {
-  var expr = list(List.filled_by(width, n => call("g", [int(n)])))
-  for level in 0..depth / 2 {
-    expr = list(ending_with(copy other, call("f", ending_with([int(level)], expr))))
-  }
+  batch = list(List.filled_by(width, n => call("g", [int(n)])))
+  expr = nested(depth / 2, batch, (level, inner) => {
+    list(moved_in(call("f", moved_in(inner, before: [int(level)])), before: other))
+  })
 
-  call("f", ending_with([], expr))
+  call("f", moved_in(expr))
 }
 
 // The items of every list differ only at their last leaves, so each comparison goes all the way.
@@ -104,7 +93,7 @@ fn nearly_alike(levels: u8, last: u8) -> Expr {
   if levels == 0 { return name("c{last}") }
 
   first = nearly_alike(levels - 1, levels)
-  call("f", ending_with([], list(ending_with([first], nearly_alike(levels - 1, last)))))
+  call("f", moved_in(list(moved_in(nearly_alike(levels - 1, last), before: [first]))))
 }
 
 // Many repeats of two different item shapes, which all have the same value.
@@ -128,12 +117,8 @@ fn deep_shared_repeats_are_quick() -> Bool {
     var workload = Workload(merging_marks, depth_limit)
     for n in 0..2 {
       workload.add(call("both", ["top", "g"].map(operator => {
-        var expr = list(List.filled_by(width / 4, _ => call(operator, [int(n)])))
-        for _ in 1..depth / 2 {
-          expr = list(ending_with([], call("f", ending_with([], expr))))
-        }
-
-        call("f", ending_with([], expr))
+        batch = list(List.filled_by(width / 4, _ => call(operator, [int(n)])))
+        nested(depth - 1, batch, (level, inner) => layered([:call("f"), :list], level, inner))
       })))
     }
 

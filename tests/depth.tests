@@ -1,18 +1,12 @@
 import random
 import shapes { DepthError, Expr, Workload, bind, call, extract, int, is_within_depth, list, name }
+import ./deep { moved_in, nested }
 import ./helpers { f, g, marks }
 import ./samples { sample_batches, sample_expr, sample_mixed_marks }
 
 // or(or(a, 1), 1) is a chain of two.
 fn chain(length: Size) -> Expr {
-  var expr = name("a")
-  for _ in 0..length {
-    var arguments: List<Expr> = [int(1)]
-    arguments.insert(0, expr)  // A list literal would copy it.
-    expr = call("or", arguments)
-  }
-
-  expr
+  nested(length, name("a"), (_, inner) => call("or", moved_in(inner, after: [int(1)])))
 }
 
 test "a very long chain leaves the workload with what it had learned" {

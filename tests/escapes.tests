@@ -75,7 +75,7 @@ fn every_print_of(word: Str) -> List<Text> {
   ]
 }
 
-// The ticket's list, as the first and last of each range.
+// The characters that README.md lists as escaped, as the first and last of each range.
 const escaped_ranges: List<(Int, Int)> = [
   (0x7f, 0x9f),
   (0x61c, 0x61c),

@@ -1,16 +1,17 @@
 // Compares shapes with a model that looks at two expressions side by side, and extracts nothing.
 
-import random
+import random { Rng }
 import shapes {
   Bindings, Expr, Extracted, FillError, Literal, Mark, SlotType, Workload, bind, extract,
 }
 import ./samples {
-  rebatched, resharded, sample_batches, sample_expr, sample_marks, sample_merging_mark,
-  sample_mixed_marks, sample_name, sample_name_mark, sample_of_type, varied,
+  rebatched, resharded, sample_any_type_or_repeat_mark, sample_batches, sample_expr,
+  sample_mixed_marks, sample_name, sample_name_mark, sample_of_type, sample_structural_marks,
+  varied,
 }
 
-fn is_constant(expr: Expr) -> Bool {
-  expr is :literal(_) or (expr is :list(items) and items.all(is_constant))
+fn is_literal_value(expr: Expr) -> Bool {
+  expr is :literal(_) or (expr is :list(items) and items.all(is_literal_value))
 }
 
 fn have_same_type(a: Literal, b: Literal) -> Bool {
@@ -31,36 +32,30 @@ fn mean_the_same(a: Str, b: Str, binds: [(Text, Text)]) -> Bool {
   a == b
 }
 
-fn is_marked(operator: Str, at: Int, marks: [Mark]) -> Bool {
-  marks.has(:argument(operator, at))
-    or marks.any(
-      mark => mark is :arguments_from(marked, first) and marked == operator and first <= at
-    )
+type Kind = structural | any_type | repeat | name
+
+fn kind_of(mark: Mark) -> Kind {
+  match mark {
+    :argument(_, _) | :arguments_from(_, _) => :structural
+    :any_type(_, _) | :any_type_from(_, _) => :any_type
+    :repeat(_, _) | :repeat_from(_, _) => :repeat
+    :name(_, _) | :name_from(_, _) => :name
+  }
 }
 
-// The marks of one kind, as if they were structural.
-fn any_type_marks(marks: [Mark]) -> List<Mark> {
-  marks.filter_map(mark => match mark {
-    :any_type(operator, at) => Mark.argument(operator, at)
-    :any_type_from(operator, at) => Mark.arguments_from(operator, at)
-    else => none
-  })
+fn covers(mark: Mark, operator: Str, at: Int) -> Bool {
+  match mark {
+    :argument(of, only) | :any_type(of, only) | :repeat(of, only) | :name(of, only) =>
+      of == operator and at == only
+    :arguments_from(of, first)
+      | :any_type_from(of, first)
+      | :repeat_from(of, first)
+      | :name_from(of, first) => of == operator and at >= first
+  }
 }
 
-fn repeat_marks(marks: [Mark]) -> List<Mark> {
-  marks.filter_map(mark => match mark {
-    :repeat(operator, at) => Mark.argument(operator, at)
-    :repeat_from(operator, at) => Mark.arguments_from(operator, at)
-    else => none
-  })
-}
-
-fn name_marks(marks: [Mark]) -> List<Mark> {
-  marks.filter_map(mark => match mark {
-    :name(operator, at) => Mark.argument(operator, at)
-    :name_from(operator, at) => Mark.arguments_from(operator, at)
-    else => none
-  })
+fn has_mark(kind: Kind, operator: Str, at: Int, marks: [Mark]) -> Bool {
+  marks.any(mark => kind_of(mark) == kind and covers(mark, operator, at))
 }
 
 fn are_both_free_names(a: Expr, b: Expr, binds: [(Text, Text)]) -> Bool {
@@ -73,7 +68,7 @@ fn binds_a_name(expr: Expr, marks: [Mark]) -> Bool {
     :list(items) => items.any(item => binds_a_name(item, marks))
     :call(operator, arguments) => List
       .filled_by(arguments.size, at => {
-        not is_marked(operator, at, marks) and binds_a_name(arguments[at], marks)
+        not has_mark(:structural, operator, at, marks) and binds_a_name(arguments[at], marks)
       })
       .has(true)
     :bind(_, _) => true
@@ -83,7 +78,7 @@ fn binds_a_name(expr: Expr, marks: [Mark]) -> Bool {
 // Returns the first item of an argument that a repeat mark makes one slot of.
 fn repeated_item(expr: Expr, locals: [Text], marks: [Mark], is_any: Bool) -> Expr? {
   :list(items) = expr else return none
-  if is_constant(expr) or binds_a_name(expr, marks) { return none }
+  if is_literal_value(expr) or binds_a_name(expr, marks) { return none }
   binds = locals.map(local => (copy local, copy local))
   if items.all(item => are_alike(items[0], item, binds, marks, is_any)) { items[0] } else { none }
 }
@@ -95,12 +90,12 @@ fn are_alike(
   marks: [Mark],
   is_any: Bool = false,
 ) -> Bool {
-  if is_any and is_constant(a) and is_constant(b) { return true }
+  if is_any and is_literal_value(a) and is_literal_value(b) { return true }
 
   match (a, b) {
     (:literal(x), :literal(y)) => have_same_type(x, y)
     (:name(x), :name(y)) => mean_the_same(x, y, binds)
-    (:list(_), :list(_)) if is_constant(a) and is_constant(b) => true
+    (:list(_), :list(_)) if is_literal_value(a) and is_literal_value(b) => true
     (:list(xs), :list(ys)) => xs.size == ys.size
       and List
         .filled_by(xs.size, at => are_alike(xs[at], ys[at], binds, marks, is_any))
@@ -121,13 +116,11 @@ fn are_all_alike(
 ) -> Bool {
   if xs.size != ys.size { return false }
   for at, x in xs {
-    if is_marked(operator, at, marks) and x != ys[at] { return false }
-    if is_marked(operator, at, name_marks(marks)) and are_both_free_names(x, ys[at], binds) {
-      continue
-    }
+    if has_mark(:structural, operator, at, marks) and x != ys[at] { return false }
+    if has_mark(:name, operator, at, marks) and are_both_free_names(x, ys[at], binds) { continue }
 
-    is_any = is_in_any or is_marked(operator, at, any_type_marks(marks))
-    if is_marked(operator, at, repeat_marks(marks))
+    is_any = is_in_any or has_mark(:any_type, operator, at, marks)
+    if has_mark(:repeat, operator, at, marks)
         and repeated_item(x, binds.map(pair => pair.0), marks, is_any) is some(left)
         and repeated_item(ys[at], binds.map(pair => pair.1), marks, is_any) is some(right) {
       if not are_alike(left, right, binds, marks, is_any) { return false }
@@ -139,70 +132,86 @@ fn are_all_alike(
   true
 }
 
-test "expressions share a shape exactly when the model finds them alike" {
-  var rng = random.new(1), alike = 0, unlike = 0, unlike_by_marks = 0
-  for _ in 0..20_000 {
-    marks = sample_marks(edit rng)
-    a = sample_expr(edit rng)
-    b = varied(a, edit rng)
-    expected = are_alike(a, b, [], marks)
-    expect (extract(a, marks).shape == extract(b, marks).shape) == expected
-    if not expected { unlike += 1 } else if a != b { alike += 1 }
-    if not expected and are_alike(a, b, [], []) { unlike_by_marks += 1 }
-  }
+// Two expressions, and the marks that they're compared under.
+data Pair { a: Expr, b: Expr, marks: List<Mark> }
 
-  expect alike > 1000 and unlike > 1000 and unlike_by_marks > 50
+fn Pair.is_alike(self) -> Bool { are_alike(@a, @b, [], @marks) }
+
+fn Pair.shares_a_shape(self) -> Bool { extract(@a, @marks).shape == extract(@b, @marks).shape }
+
+fn Pair.adding(self, mark: Mark) -> Pair { Pair { ..self, marks: @marks + [mark] } }
+
+fn Pair.without(self, kind: Kind) -> Pair {
+  Pair { ..self, marks: @marks.filter(mark => kind_of(mark) != kind) }
 }
 
-test "the same holds under every mix of marks, and one more never splits a group" {
-  var rng = random.new(10), unlike = 0, merged_by_any = 0, merged_by_repeat = 0
+// Draws many pairs, and expects each to share a shape just if the model finds it alike. It hands
+// each to `then`, with the model's answer.
+fn compare_with_model(seed: Int, sample: fn(edit Rng) -> Pair, then: fn(Pair, Bool, edit Rng)) {
+  var rng = random.new(seed), unlike = 0
   for _ in 0..20_000 {
-    marks = sample_mixed_marks(edit rng)
-    a = sample_batches(edit rng)
-    b = rebatched(a, edit rng)
-    expected = are_alike(a, b, [], marks)
-    expect (extract(a, marks).shape == extract(b, marks).shape) == expected
-    if not expected {
-      unlike += 1
-      continue
-    }
-
-    more = marks + [sample_merging_mark(edit rng)]
-    expect extract(a, more).shape == extract(b, more).shape
-
-    without_any = marks.filter(mark => mark is not :any_type(_, _) | :any_type_from(_, _))
-    without_repeat = marks.filter(mark => mark is not :repeat(_, _) | :repeat_from(_, _))
-    if not are_alike(a, b, [], without_any) { merged_by_any += 1 }
-    if not are_alike(a, b, [], without_repeat) { merged_by_repeat += 1 }
+    pair = sample(edit rng)
+    is_alike = pair.is_alike()
+    expect pair.shares_a_shape() == is_alike
+    if not is_alike { unlike += 1 }
+    then(pair, is_alike, edit rng)
   }
 
-  expect unlike > 1000 and merged_by_any > 100 and merged_by_repeat > 100
+  expect unlike > 1000
 }
 
-test "it holds where names differ too, and a name mark never splits a group" {
-  var rng = random.new(12), unlike = 0, merged = 0, merged_in_repeat = 0
-  for _ in 0..20_000 {
-    marks = sample_mixed_marks(edit rng) + List.filled_by(3, _ => sample_name_mark(edit rng))
-    a = resharded(sample_batches(edit rng, 2), edit rng)
-    b = resharded(rebatched(a, edit rng), edit rng)
-    shape = extract(a, marks).shape
-    expected = are_alike(a, b, [], marks)
-    expect (shape == extract(b, marks).shape) == expected
-    if not expected {
-      unlike += 1
-      continue
-    }
+fn sample_trees(edit rng: Rng) -> Pair {
+  marks = sample_structural_marks(edit rng)
+  a = sample_expr(edit rng)
+  Pair { a, b: varied(a, edit rng), marks }
+}
 
-    more = marks + [sample_name_mark(edit rng)]
-    expect extract(a, more).shape == extract(b, more).shape
+test "under structural marks, expressions share a shape exactly when the model finds them alike" {
+  var alike = 0, split_by_marks = 0
+  compare_with_model(1, sample_trees, (pair, is_alike, _) => {
+    if is_alike and pair.a != pair.b { alike += 1 }
+    if not is_alike and pair.without(:structural).is_alike() { split_by_marks += 1 }
+  })
 
-    if not are_alike(a, b, [], marks.filter(mark => mark is not :name(_, _) | :name_from(_, _))) {
+  expect alike > 1000 and split_by_marks > 50
+}
+
+fn sample_rebatched(edit rng: Rng) -> Pair {
+  marks = sample_mixed_marks(edit rng)
+  a = sample_batches(edit rng)
+  Pair { a, b: rebatched(a, edit rng), marks }
+}
+
+test "batches share a shape as the model says, and an any-type or repeat mark never splits them" {
+  var merged_by_any = 0, merged_by_repeat = 0
+  compare_with_model(10, sample_rebatched, (pair, is_alike, rng) => {
+    if not is_alike { return }
+    expect pair.adding(sample_any_type_or_repeat_mark(edit rng)).shares_a_shape()
+    if not pair.without(:any_type).is_alike() { merged_by_any += 1 }
+    if not pair.without(:repeat).is_alike() { merged_by_repeat += 1 }
+  })
+
+  expect merged_by_any > 100 and merged_by_repeat > 100
+}
+
+fn sample_resharded(edit rng: Rng) -> Pair {
+  marks = sample_mixed_marks(edit rng) + List.filled_by(3, _ => sample_name_mark(edit rng))
+  a = resharded(sample_batches(edit rng, 2), edit rng)
+  Pair { a, b: resharded(rebatched(a, edit rng), edit rng), marks }
+}
+
+test "batches whose names differ share a shape as the model says, and a name mark never splits them" {
+  var merged = 0, merged_in_repeat = 0
+  compare_with_model(12, sample_resharded, (pair, is_alike, rng) => {
+    if not is_alike { return }
+    expect pair.adding(sample_name_mark(edit rng)).shares_a_shape()
+    if not pair.without(:name).is_alike() {
       merged += 1
-      if shape.slots.any(is_repeat_of_names) { merged_in_repeat += 1 }
+      if extract(pair.a, pair.marks).shape.slots.any(is_repeat_of_names) { merged_in_repeat += 1 }
     }
-  }
+  })
 
-  expect unlike > 1000 and merged > 300 and merged_in_repeat > 30
+  expect merged > 300 and merged_in_repeat > 30
 }
 
 fn is_repeat_of_names(slot: SlotType) -> Bool { slot is :repeat(types) and types.has(:name) }
@@ -263,7 +272,7 @@ test "a name slot's value is put in or refused as captured, and never changes th
 test "a shape is restored with its own names, and other names never change it" {
   var rng = random.new(2), refused = 0, renamed = 0
   for _ in 0..10_000 {
-    marks = sample_marks(edit rng)
+    marks = sample_structural_marks(edit rng)
     expr = sample_expr(edit rng)
     extracted = extract(expr, marks)
     expect extracted.shape.fill(extracted.bindings) == expr
@@ -306,7 +315,13 @@ fn renamed(
     }
     :list(items) => :list(items.map(item => renamed(item, binds, is_kept, marks, edit names)))
     :call(operator, arguments) => :call(operator, List.filled_by(arguments.size, at => {
-      renamed(arguments[at], binds, is_kept or is_marked(operator, at, marks), marks, edit names)
+      renamed(
+        arguments[at],
+        binds,
+        is_kept or has_mark(:structural, operator, at, marks),
+        marks,
+        edit names,
+      )
     }))
     :bind(was, body) => {
       now = if is_kept { was } else { names.remove(0) }
@@ -319,7 +334,7 @@ test "new names are put in, or refused for the first use that they'd break, as t
   is_mixed = each(false, true)
   var rng = random.new(7), captured = 0, structural = 0
   for _ in 0..10_000 {
-    marks = if is_mixed { sample_mixed_marks(edit rng) } else { sample_marks(edit rng) }
+    marks = if is_mixed { sample_mixed_marks(edit rng) } else { sample_structural_marks(edit rng) }
     expr = if is_mixed {
       bind("a", bind("b", sample_batches(edit rng, 2)))
     } else {

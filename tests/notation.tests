@@ -1,7 +1,7 @@
 import json
 import random
 import shapes { Expr, Shape, bind, bool, call, custom, extract, float, int, list, name, null, text }
-import ./samples { sample_batches, sample_expr, sample_marks, sample_mixed_marks }
+import ./samples { sample_batches, sample_expr, sample_mixed_marks, sample_structural_marks }
 
 test "a tree prints as nested calls" {
   query = call("and", [call("=", [name("u.id"), int(-7)]), call("in", [name("tag"), list([])])])
@@ -64,7 +64,7 @@ test "expressions that differ print differently, and so do shapes" {
   var rng = random.new(8), exprs = Map<Text, Expr>(), seen = Map<Text, Shape>()
   for _ in 0..10_000 {
     expr = sample_expr(edit rng, 2)
-    shape = extract(expr, sample_marks(edit rng)).shape
+    shape = extract(expr, sample_structural_marks(edit rng)).shape
     expect exprs.get_or_insert("{expr}", expr) == expr
     expect seen.get_or_insert("{shape}", shape) == shape
   }

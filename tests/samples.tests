@@ -10,7 +10,7 @@ pub fn sample_name(edit rng: Rng) -> Text { ["a", "b", "A"][rng.below(3)] }
 fn sample_operator(edit rng: Rng) -> Text { ["f", "F", ""][rng.below(3)] }
 
 // These may be none at all, overlap, or name a position that no call has.
-pub fn sample_marks(edit rng: Rng) -> List<Mark> {
+pub fn sample_structural_marks(edit rng: Rng) -> List<Mark> {
   List.filled_by(rng.below(4), _ => {
     operator = sample_operator(edit rng)
     position = rng.below(5)
@@ -22,8 +22,7 @@ pub fn sample_marks(edit rng: Rng) -> List<Mark> {
   })
 }
 
-// An any-type mark or a repeat mark.
-pub fn sample_merging_mark(edit rng: Rng) -> Mark {
+pub fn sample_any_type_or_repeat_mark(edit rng: Rng) -> Mark {
   operator = sample_operator(edit rng)
   position = rng.below(2)
   match rng.below(6) {
@@ -41,9 +40,9 @@ pub fn sample_name_mark(edit rng: Rng) -> Mark {
 }
 
 pub fn sample_mixed_marks(edit rng: Rng) -> List<Mark> {
-  var marks = sample_marks(edit rng)
+  var marks = sample_structural_marks(edit rng)
   for _ in 0..rng.below(8) {
-    marks.insert(rng.below(marks.size + 1), sample_merging_mark(edit rng))
+    marks.insert(rng.below(marks.size + 1), sample_any_type_or_repeat_mark(edit rng))
   }
 
   for _ in 0..rng.below(4) {

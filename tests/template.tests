@@ -1,6 +1,6 @@
 import random
 import shapes { Bindings, Counts, Expr, Template, Workload, bind, call, extract, int, name, text }
-import ./samples { sample_expr, sample_marks, varied }
+import ./samples { sample_expr, sample_structural_marks, varied }
 
 fn query(
   currency: Str,
@@ -57,7 +57,7 @@ test "each expression of a mixed workload is counted once, and restored by its g
   for _ in 0..200 {
     originals = List.filled_by(3, _ => sample_expr(edit rng))
     exprs = List.filled_by(20, _ => varied(originals[rng.below(3)], edit rng))
-    marks = sample_marks(edit rng)
+    marks = sample_structural_marks(edit rng)
     var workload = Workload(marks)
     ids = exprs.map(expr => workload.add(expr))
 

@@ -20,8 +20,8 @@ spec fn alike_in(
   is_repeat: Bool,
   is_name: Bool,
 ) -> Bool {
-  if is_constant(a) or is_constant(b) {
-    return if is_any { is_constant(a) and is_constant(b) } else { have_same_type(a, b) }
+  if is_literal_value(a) or is_literal_value(b) {
+    return if is_any { is_literal_value(a) and is_literal_value(b) } else { have_same_type(a, b) }
   }
 
   match a {
@@ -43,7 +43,7 @@ spec fn alike_in(
       and called == operator
       and xs.size == ys.size
       and every at, x in xs {
-        if is_marked(operator, at, marks) {
+        if is_marked_structural(operator, at, marks) {
           x == ys[at] and means_the_same_in(x, a_scope, b_scope)
         } else {
           alike_in(
@@ -76,7 +76,7 @@ spec fn binds_a_name(expr: Expr, marks: [Mark]) -> Bool {
     :literal(_) | :name(_) => false
     :list(items) => any item in items { binds_a_name(item, marks) }
     :call(operator, arguments) => any at, argument in arguments {
-      not is_marked(operator, at, marks) and binds_a_name(argument, marks)
+      not is_marked_structural(operator, at, marks) and binds_a_name(argument, marks)
     }
     :bind(_, _) => true
   }

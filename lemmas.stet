@@ -227,7 +227,7 @@ proof fn accepted_value_is_typed(
 pub proof fn lifts_no_names(expr: Expr, extracted: Extracted, marks: [Mark]) {
   require extracted.is_from(expr, marks)
   require every mark in marks { mark is not :name(_, _) | :name_from(_, _) }
-  claim every slot, value in extracted.bindings.values { is_constant(value) } by {
+  claim every slot, value in extracted.bindings.values { is_literal_value(value) } by {
     slot_takes_no_names(extracted.shape.root, top(expr, marks), extracted.shape.slots, 0, slot)
   }
 }
@@ -270,11 +270,11 @@ proof fn node_kept_alike(node: Node, a: Place, b: Place, path: [Size]) {
   match node {
     :slot(:name) => {}
     :slot(_) => {
-      // Both expressions are constants here, so the path reaches nothing structural in either.
-      constant_has_no_structure(a.expr, path, a.marks, a.is_repeat)
+      // Both expressions are literal values here, so the path reaches nothing structural in either.
+      literal_value_has_no_structure(a.expr, path, a.marks, a.is_repeat)
 
       // The same holds for b.
-      constant_has_no_structure(b.expr, path, b.marks, b.is_repeat)
+      literal_value_has_no_structure(b.expr, path, b.marks, b.is_repeat)
     }
     :repeat(item) if a.expr is :list(xs) and b.expr is :list(ys) => {
       node_kept_alike(
@@ -288,7 +288,8 @@ proof fn node_kept_alike(node: Node, a: Place, b: Place, path: [Size]) {
       at = min(step, nodes.size - 1)
       node_kept_alike(nodes[at], a.child(at), b.child(at), path[1..])
     }
-    :call(operator, nodes) if step < nodes.size and not is_marked(operator, step, a.marks) => {
+    :call(operator, nodes)
+        if step < nodes.size and not is_marked_structural(operator, step, a.marks) => {
       node_kept_alike(nodes[step], a.child(step), b.child(step), path[1..])
     }
     :bind(_, inner) => node_kept_alike(inner, a.child(0), b.child(0), path[1..])
@@ -296,13 +297,13 @@ proof fn node_kept_alike(node: Node, a: Place, b: Place, path: [Size]) {
   }
 }
 
-proof fn constant_has_no_structure(expr: Expr, path: [Size], marks: [Mark], is_repeat: Bool) {
-  require is_constant(expr)
+proof fn literal_value_has_no_structure(expr: Expr, path: [Size], marks: [Mark], is_repeat: Bool) {
+  require is_literal_value(expr)
   claim structural_in(expr, path, marks, is_repeat) is none
   decreases path.size
 
   if path.first() is some(step) and expr is :list(items) and items.size > 0 {
-    constant_has_no_structure(items[min(step, items.size - 1)], path[1..], marks, false)
+    literal_value_has_no_structure(items[min(step, items.size - 1)], path[1..], marks, false)
   }
 }
 

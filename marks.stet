@@ -34,7 +34,7 @@ type Marking {
 const structural = Marking { is_structural: true }
 
 fn marking_of(operator: Str, at: Size, marks: [Mark]) -> Marking {
-  claim result.is_structural == is_marked(operator, at, marks)
+  claim result.is_structural == is_marked_structural(operator, at, marks)
   claim if not result.is_structural {
     result.is_any == is_marked_any(operator, at, marks)
       and result.is_repeat == is_marked_repeat(operator, at, marks)

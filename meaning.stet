@@ -2,17 +2,17 @@
 
 part of shapes
 
-// A literal, or a list of constants.
-pub spec fn is_constant(expr: Expr) -> Bool {
+// A literal value is a literal or a literal list, which is a list of literal values.
+pub spec fn is_literal_value(expr: Expr) -> Bool {
   match expr {
     :literal(_) => true
-    :list(items) => every item in items { is_constant(item) }
+    :list(items) => every item in items { is_literal_value(item) }
     :name(_) | :call(_, _) | :bind(_, _) => false
   }
 }
 
 pub spec fn has_type(value: Expr, slot: SlotType) -> Bool {
-  claim if result { is_constant(value) == not takes_names(slot) }
+  claim if result { is_literal_value(value) == not takes_names(slot) }
 
   match slot {
     :null => value is :literal(:null)
@@ -21,8 +21,8 @@ pub spec fn has_type(value: Expr, slot: SlotType) -> Bool {
     :float => value is :literal(:float(_))
     :text => value is :literal(:text(_))
     :custom(wanted) => value is :literal(:custom(type_name, _)) and type_name == wanted
-    :list => value is :list(_) and is_constant(value)
-    :any => is_constant(value)
+    :list => value is :list(_) and is_literal_value(value)
+    :any => is_literal_value(value)
     :name => value is :name(_)
     :repeat(types) => value is :list(entries) and entries.size > 0 and every entry in entries {
       entry is :list(values)
@@ -37,7 +37,7 @@ pub spec fn takes_names(slot: SlotType) -> Bool {
   slot is :name or (slot is :repeat(types) and any inner in types { takes_names(inner) })
 }
 
-// Whether it's a type that a slot can have without a mark. Each constant has just one of those.
+// Whether it's a type that a slot can have without a mark. A literal value has just one.
 pub spec fn is_plain(slot: SlotType) -> Bool { slot is not :any | :repeat(_) | :name }
 
 pub spec fn have_types(values: [Expr], slots: [SlotType]) -> Bool {
@@ -276,8 +276,7 @@ spec fn are_entries_for(item: Node, value: Expr) -> Bool {
   }
 }
 
-// Whether the argument is marked as structural.
-pub spec fn is_marked(operator: Str, at: Int, marks: [Mark]) -> Bool {
+pub spec fn is_marked_structural(operator: Str, at: Int, marks: [Mark]) -> Bool {
   any mark in marks {
     (mark is :argument(marked, position) and marked == operator and position == at)
       or (mark is :arguments_from(marked, first) and marked == operator and first <= at)
@@ -318,7 +317,7 @@ spec fn structural_in(expr: Expr, path: [Size], marks: [Mark], is_repeat: Bool) 
   step = path.first() else return none
   match expr {
     :call(operator, arguments) if step < arguments.size => {
-      if is_marked(operator, step, marks) {
+      if is_marked_structural(operator, step, marks) {
         arguments[step]
       } else {
         structural_in(arguments[step], path[1..], marks, is_marked_repeat(operator, step, marks))

@@ -2,7 +2,7 @@
 
 import ./shapes {
   Bindings, Expr, Extracted, Group, Mark, Template, Workload, adds_no_structure, depth_of,
-  is_constant, lifts_no_names, alike_means_one_shape, are_alike, extract, extracts_one_way,
+  is_literal_value, lifts_no_names, alike_means_one_shape, are_alike, extract, extracts_one_way,
   kept_alike, one_shape_means_alike, still_alike, structural_at, template_follows_report,
 }
 
@@ -54,7 +54,7 @@ pub fn stay_together(a: Expr, b: Expr, marks: [Mark], more: [Mark]) -> Bool {
 pub fn values_of(expr: Expr, marks: [Mark]) -> List<Expr> {
   spec has_name_mark = any mark in marks { mark is :name(_, _) | :name_from(_, _) }
 
-  claim has_name_mark or every value in result { is_constant(value) }
+  claim has_name_mark or every value in result { is_literal_value(value) }
 
   extracted = extract(expr, marks)
   proof if not has_name_mark { lifts_no_names(expr, extracted, marks) }

@@ -2,8 +2,9 @@
 
 part of shapes
 
-// What's left of an expression without its literals and local names. Shapes can be compared, and be
-// a Map's keys.
+// What's left of an expression once its literal values, its local names and the names that have a
+// name mark are lifted out. Structural positions stay as they're written. Shapes can be compared,
+// and be a Map's keys.
 pub type Shape { root: Node, pub readonly slots: List<SlotType>, pub readonly name_count: Size }
   claim stays_in_range(@root, 0, @name_count)
   claim @slots.size == slots_in(@root) and has_slots(@root, @slots, 0)
@@ -87,7 +88,7 @@ fn add_slot_types(node: Node, edit types: List<SlotType>) {
 // Returns the type of slot that `expr` gets where there are no marks, or none if it isn't a literal
 // or a literal list.
 pub fn slot_type(expr: Expr) -> SlotType? {
-  claim (result is not none) == is_constant(expr)
+  claim (result is not none) == is_literal_value(expr)
   claim if result is some(slot) { has_type(expr, slot) and is_plain(slot) }
 
   match expr {
@@ -98,8 +99,8 @@ pub fn slot_type(expr: Expr) -> SlotType? {
 }
 
 // The same, without going through a list that's known to be literal.
-fn constant_type(value: Expr) -> SlotType {
-  proved require is_constant(value)
+fn literal_value_type(value: Expr) -> SlotType {
+  proved require is_literal_value(value)
   claim has_type(value, result) and is_plain(result)
 
   if value is :literal(literal) { literal.slot_type() } else { :list }
@@ -132,14 +133,14 @@ fn lift(
   claim has_shape(result, expr, scope.names)
   claim holds(result, expr, lifted.values, old lifted.values.size, lifted.names)
   claim follows_marks(result, marks, is_any, false, is_name)
-  claim (result is :slot(slot) and slot is not :name) == is_constant(expr)
+  claim (result is :slot(slot) and slot is not :name) == is_literal_value(expr)
   claim is_numbered(result, old lifted.names.size)
   claim lifted.values.size == old lifted.values.size + slots_in(result)
   claim lifted.names.size == old lifted.names.size + binds_in(result)
 
   match expr {
     :list(items) if items.any(item => item is not :literal(_)) => {
-      // Fold the items after they're lifted. To ask first whether they're all constants would go
+      // Fold the items after they're lifted. To ask first whether they're all literal would go
       // through nested lists again at every level.
       first = lifted.values.size
       nodes = lift_each(items, none, is_any, marks, edit scope, edit lifted)
@@ -184,7 +185,7 @@ fn lift_each(
   claim result.size == exprs.size
   claim every at, node in result { child_follows_marks(node, operator, at, marks, is_any) }
   claim if operator is none {
-    every at, node in result { (node is :slot(_)) == is_constant(exprs[at]) }
+    every at, node in result { (node is :slot(_)) == is_literal_value(exprs[at]) }
   }
 
   claim every at, node in result {
@@ -239,7 +240,7 @@ fn references(expr: Expr, scope: Scope) -> List<Reference> {
 }
 
 fn slot_for(value: Expr, is_any: Bool) -> Node {
-  proved require is_constant(value) or value is :name(_)
+  proved require is_literal_value(value) or value is :name(_)
 
-  :slot(if value is :name(_) { :name } else if is_any { :any } else { constant_type(value) })
+  :slot(if value is :name(_) { :name } else if is_any { :any } else { literal_value_type(value) })
 }

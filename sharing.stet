@@ -62,17 +62,17 @@ spec fn Place.is_like(self, other: Place) -> Bool {
   alike_in(@expr, @scope, other.expr, other.scope, @marks, @is_any, @is_repeat, @is_name)
 }
 
-proof fn only_slots_are_constant(node: Node, place: Place) {
+proof fn only_slots_are_literal(node: Node, place: Place) {
   require place.fills(node)
-  claim is_constant(place.expr) == (node is :slot(slot) and slot is not :name)
+  claim is_literal_value(place.expr) == (node is :slot(slot) and slot is not :name)
 
   if node is :list(nodes) and place.expr is :list(items) {
-    prove every at, child in nodes { is_constant(items[at]) == (child is :slot(_)) } by {
-      only_slots_are_constant(child, place.child(at))
+    prove every at, child in nodes { is_literal_value(items[at]) == (child is :slot(_)) } by {
+      only_slots_are_literal(child, place.child(at))
     }
   }
 
-  if node is :repeat(item) { only_slots_are_constant(item, place.child(0)) }
+  if node is :repeat(item) { only_slots_are_literal(item, place.child(0)) }
 }
 
 proof fn binds_are_counted(node: Node, place: Place) {
@@ -80,7 +80,7 @@ proof fn binds_are_counted(node: Node, place: Place) {
   claim binds_a_name(place.expr, place.marks) == (binds_in(node) > 0)
 
   match (node, place.expr) {
-    (:slot(_), :literal(_) | :list(_)) => constant_binds_nothing(place.expr, place.marks)
+    (:slot(_), :literal(_) | :list(_)) => literal_value_binds_nothing(place.expr, place.marks)
     (:repeat(item), :list(items)) => {
       prove every at, each in items { not binds_a_name(each, place.marks) } by {
         binds_are_counted(item, place.child(at))
@@ -99,8 +99,8 @@ proof fn binds_are_counted(node: Node, place: Place) {
   }
 }
 
-proof fn constant_binds_nothing(expr: Expr, marks: [Mark]) {
-  require is_constant(expr)
+proof fn literal_value_binds_nothing(expr: Expr, marks: [Mark]) {
+  require is_literal_value(expr)
   claim not binds_a_name(expr, marks)
 }
 
@@ -122,11 +122,11 @@ proof fn one_node_means_alike(node: Node, a: Place, b: Place) {
   require a.fills(node), b.fills(node), a.stands_as(b)
   claim a.is_like(b)
 
-  // a is a constant just if the node is a slot, and not one for a name.
-  only_slots_are_constant(node, a)
+  // a is a literal value just if the node is a slot, and not one for a name.
+  only_slots_are_literal(node, a)
 
-  // The same holds for b, so either both are constants or neither is.
-  only_slots_are_constant(node, b)
+  // The same holds for b, so either both are literal values or neither is.
+  only_slots_are_literal(node, b)
   match node {
     :list(nodes) | :call(_, nodes) => {
       prove every at, child in nodes {
@@ -173,8 +173,8 @@ proof fn alike_means_one_node(m: Node, a: Place, n: Node, b: Place, first_bind: 
   require a.stands_as(b), a.is_like(b)
   claim m == n
 
-  only_slots_are_constant(m, a)
-  only_slots_are_constant(n, b)
+  only_slots_are_literal(m, a)
+  only_slots_are_literal(n, b)
   if m is :repeat(left) and n is :repeat(right) {
     alike_means_one_node(left, a.child(0), right, b.child(0), first_bind)
   }
@@ -224,7 +224,7 @@ proof fn alike_means_one_node(m: Node, a: Place, n: Node, b: Place, first_bind: 
     prove every at, child in ms {
       if ms[..at] == ns[..at] { child == ns[at] }
     } by {
-      if m is :call(operator, _) and is_marked(operator, at, a.marks) {
+      if m is :call(operator, _) and is_marked_structural(operator, at, a.marks) {
         kept_whole_alike(child, a.child(at), ns[at], b.child(at))
       } else {
         next_bind = first_bind + binds_before(ms, at)
@@ -319,7 +319,9 @@ proof fn still_like(expr: Expr, a: Place, remarked: Place, b: Place) {
     }
     (:call(operator, xs), :call(_, _)) => {
       prove every at, x in xs {
-        if not is_marked(operator, at, a.marks) { remarked.child(at).is_like(b.child(at)) }
+        if not is_marked_structural(operator, at, a.marks) {
+          remarked.child(at).is_like(b.child(at))
+        }
       } by {
         still_like(x, a.child(at), remarked.child(at), b.child(at))
       }

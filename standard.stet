@@ -15,7 +15,7 @@ pub spec fn Shape.is_standard(self, marks: [Mark]) -> Bool {
 }
 
 // Whether just the marked arguments are structural, just the marked slots are of any type, just
-// the marked names that aren't local are slots, and every list of constants has been folded, as has
+// the marked names that aren't local are slots, and every literal list has been folded, as has
 // every marked list that can be a repeat.
 spec fn follows_marks(
   node: Node,
@@ -38,7 +38,7 @@ spec fn follows_marks(
       and not (is_repeat and binds_in(node) == 0 and every child in nodes { child == nodes[0] })
       and every child in nodes { follows_marks(child, marks, is_any, false, false) }
     :call(operator, nodes) => every at, child in nodes {
-      if is_marked(operator, at, marks) {
+      if is_marked_structural(operator, at, marks) {
         is_kept_whole(child)
       } else {
         follows_marks(
@@ -63,7 +63,7 @@ spec fn child_follows_marks(
   is_any: Bool,
 ) -> Bool {
   called = operator else return follows_marks(node, marks, is_any, false, false)
-  if is_marked(called, at, marks) {
+  if is_marked_structural(called, at, marks) {
     is_kept_whole(node)
   } else {
     follows_marks(

@@ -24,7 +24,10 @@ fn Variety.new(slots: [SlotType], row: [Expr]) -> Variety {
   var variety = Variety {}
   for slot, value in row {
     if slots[slot] is :any {
-      variety.any_slots.push(TypeTally { slot, counts: Map.of_pairs([(constant_type(value), 1)]) })
+      variety.any_slots.push(TypeTally {
+        slot,
+        counts: Map.of_pairs([(literal_value_type(value), 1)]),
+      })
     } else if slots[slot] is :repeat(_) {
       length = items_of(value).size
       variety.repeats.push(RepeatSlot { slot, fewest: length, most: length })
@@ -51,7 +54,7 @@ fn TypeTally.add(edit self, row: [Expr], rows: ProofOnly<List<List<Expr>>>) {
   proved require @describes(rows), has_type_at(row, @slot, :any)
   claim @slot == old @slot and @describes(rows + [row])
 
-  @counts.get_or_insert(constant_type(row[@slot]), 0) += 1
+  @counts.get_or_insert(literal_value_type(row[@slot]), 0) += 1
 }
 
 fn RepeatSlot.add(edit self, row: [Expr], rows: ProofOnly<List<List<Expr>>>) {

@@ -2,7 +2,8 @@
 
 part of shapes
 
-// It keeps a summary for each shape, and not the expressions, so it only grows with new shapes.
+// It keeps a summary for each shape, and not the expressions. It grows with each new shape, and
+// with each new custom type that an `any` slot holds.
 pub type Workload {
   pub readonly marks: List<Mark>,
   pub readonly depth_limit: Int,

@@ -7,7 +7,7 @@ part of shapes
 // literal lists, the spelling of their local names, the types of their `any` values, the lengths of
 // their repeats and their marked names that aren't local, and not at all at a structural position.
 pub spec fn are_alike(a: Expr, b: Expr, marks: [Mark]) -> Bool {
-  alike_in(a, [], b, [], marks, false, false, false)
+  alike_in(a, [], b, [], marks, unmarked)
 }
 
 spec fn alike_in(
@@ -16,50 +16,38 @@ spec fn alike_in(
   b: Expr,
   b_scope: [Text],
   marks: [Mark],
-  is_any: Bool,
-  is_repeat: Bool,
-  is_name: Bool,
+  marking: Marking,
 ) -> Bool {
+  if marking.is_structural { return a == b and means_the_same_in(a, a_scope, b_scope) }
   if is_literal_value(a) or is_literal_value(b) {
-    return if is_any { is_literal_value(a) and is_literal_value(b) } else { have_same_type(a, b) }
+    return if marking.is_any {
+      is_literal_value(a) and is_literal_value(b)
+    } else {
+      have_same_type(a, b)
+    }
   }
 
+  inner = inner_marking(marking)
   match a {
     :literal(_) => false
     :name(x) => b is :name(y)
       and (mean_the_same(x, a_scope, y, b_scope)
-        or (is_name and binder(x, a_scope) is none and binder(y, b_scope) is none))
+        or (marking.is_name and binder(x, a_scope) is none and binder(y, b_scope) is none))
     :list(xs) => b is :list(ys)
-      and ((xs.size == ys.size and every at, x in xs {
-        alike_in(x, a_scope, ys[at], b_scope, marks, is_any, false, false)
-      })
+      and ((xs.size == ys.size
+          and every at, x in xs { alike_in(x, a_scope, ys[at], b_scope, marks, inner) })
         // Repeats can differ in length, if each item of one is like each item of the other.
-        or (is_repeat and not binds_a_name(a, marks) and every x in xs {
-          every y in ys {
-            alike_in(x, a_scope, y, b_scope, marks, is_any, false, false)
-          }
+        or (marking.is_repeat and not binds_a_name(a, marks) and every x in xs {
+          every y in ys { alike_in(x, a_scope, y, b_scope, marks, inner) }
         }))
     :call(operator, xs) => b is :call(called, ys)
       and called == operator
       and xs.size == ys.size
       and every at, x in xs {
-        if is_marked_structural(operator, at, marks) {
-          x == ys[at] and means_the_same_in(x, a_scope, b_scope)
-        } else {
-          alike_in(
-            x,
-            a_scope,
-            ys[at],
-            b_scope,
-            marks,
-            is_any or is_marked_any(operator, at, marks),
-            is_marked_repeat(operator, at, marks),
-            is_marked_name(operator, at, marks),
-          )
-        }
+        alike_in(x, a_scope, ys[at], b_scope, marks, argument_marking(marking, operator, at, marks))
       }
-    :bind(x, left) => b is :bind(y, right)
-      and alike_in(left, a_scope + [x], right, b_scope + [y], marks, is_any, false, false)
+    :bind(x, left) =>
+      b is :bind(y, right) and alike_in(left, a_scope + [x], right, b_scope + [y], marks, inner)
   }
 }
 

@@ -234,7 +234,7 @@ pub proof fn lifts_no_names(expr: Expr, extracted: Extracted, marks: [Mark]) {
 
 proof fn slot_takes_no_names(node: Node, place: Place, slots: [SlotType], first: Int, slot: Int) {
   require every mark in place.marks { mark is not :name(_, _) | :name_from(_, _) }
-  require place.fills(node), not place.is_name, has_slots(node, slots, first)
+  require place.fills(node), not place.marking.is_name, has_slots(node, slots, first)
   require first <= slot < first + slots_in(node)
   claim 0 <= slot < slots.size and not takes_names(slots[slot])
 
@@ -262,19 +262,20 @@ pub proof fn kept_alike(shape: Shape, a: Expr, b: Expr, path: [Size], marks: [Ma
 
 proof fn node_kept_alike(node: Node, a: Place, b: Place, path: [Size]) {
   require a.fills(node), b.fills(node), a.stands_as(b)
-  claim structural_in(a.expr, path, a.marks, a.is_repeat)
-    == structural_in(b.expr, path, b.marks, b.is_repeat)
+  claim structural_in(a.expr, path, a.marks, a.marking)
+    == structural_in(b.expr, path, b.marks, b.marking)
   decreases path.size
 
+  if a.marking.is_structural { return }
   step = path.first() else return
   match node {
     :slot(:name) => {}
     :slot(_) => {
       // Both expressions are literal values here, so the path reaches nothing structural in either.
-      literal_value_has_no_structure(a.expr, path, a.marks, a.is_repeat)
+      literal_value_has_no_structure(a.expr, path, a.marks, a.marking)
 
       // The same holds for b.
-      literal_value_has_no_structure(b.expr, path, b.marks, b.is_repeat)
+      literal_value_has_no_structure(b.expr, path, b.marks, b.marking)
     }
     :repeat(item) if a.expr is :list(xs) and b.expr is :list(ys) => {
       node_kept_alike(
@@ -288,8 +289,7 @@ proof fn node_kept_alike(node: Node, a: Place, b: Place, path: [Size]) {
       at = min(step, nodes.size - 1)
       node_kept_alike(nodes[at], a.child(at), b.child(at), path[1..])
     }
-    :call(operator, nodes)
-        if step < nodes.size and not is_marked_structural(operator, step, a.marks) => {
+    :call(_, nodes) if step < nodes.size => {
       node_kept_alike(nodes[step], a.child(step), b.child(step), path[1..])
     }
     :bind(_, inner) => node_kept_alike(inner, a.child(0), b.child(0), path[1..])
@@ -297,13 +297,18 @@ proof fn node_kept_alike(node: Node, a: Place, b: Place, path: [Size]) {
   }
 }
 
-proof fn literal_value_has_no_structure(expr: Expr, path: [Size], marks: [Mark], is_repeat: Bool) {
-  require is_literal_value(expr)
-  claim structural_in(expr, path, marks, is_repeat) is none
+proof fn literal_value_has_no_structure(expr: Expr, path: [Size], marks: [Mark], marking: Marking) {
+  require is_literal_value(expr), not marking.is_structural
+  claim structural_in(expr, path, marks, marking) is none
   decreases path.size
 
   if path.first() is some(step) and expr is :list(items) and items.size > 0 {
-    literal_value_has_no_structure(items[min(step, items.size - 1)], path[1..], marks, false)
+    literal_value_has_no_structure(
+      items[min(step, items.size - 1)],
+      path[1..],
+      marks,
+      inner_marking(marking),
+    )
   }
 }
 

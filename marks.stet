@@ -23,14 +23,15 @@ pub type Mark =
   | name(Text, Size)
   | name_from(Text, Size)
 
-// What the marks say of one argument.
+// What the marks say of one position in an expression.
 type Marking {
   is_structural: Bool = false,
-  is_any: Bool = false,
+  is_any: Bool = false,  // Only this one passes on to the positions inside.
   is_repeat: Bool = false,
   is_name: Bool = false,
 }
 
+const unmarked = Marking {}
 const structural = Marking { is_structural: true }
 
 fn marking_of(operator: Str, at: Size, marks: [Mark]) -> Marking {

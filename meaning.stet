@@ -304,29 +304,41 @@ pub spec fn is_marked_name(operator: Str, at: Int, marks: [Mark]) -> Bool {
   }
 }
 
+// What the marks say of a list's item or a bind's body, given what they say of the list or bind.
+spec fn inner_marking(outer: Marking) -> Marking { Marking { is_any: outer.is_any } }
+
+// What the marks say of one argument, given what they say of the call. A structural mark wins.
+spec fn argument_marking(outer: Marking, operator: Str, at: Int, marks: [Mark]) -> Marking {
+  if is_marked_structural(operator, at, marks) { return Marking { is_structural: true } }
+
+  Marking {
+    is_any: outer.is_any or is_marked_any(operator, at, marks),
+    is_repeat: is_marked_repeat(operator, at, marks),
+    is_name: is_marked_name(operator, at, marks),
+  }
+}
+
 // Each step of a path picks an item, an argument or (if it's 0) a bind's body. This returns what's
 // at the first structural position that the path reaches, or none if it doesn't reach one. A list
 // that's marked as a repeat may differ in length, so a step past its end picks its last item.
 pub spec fn structural_at(expr: Expr, path: [Size], marks: [Mark]) -> Expr? {
-  structural_in(expr, path, marks, false)
+  structural_in(expr, path, marks, unmarked)
 }
 
-spec fn structural_in(expr: Expr, path: [Size], marks: [Mark], is_repeat: Bool) -> Expr? {
+spec fn structural_in(expr: Expr, path: [Size], marks: [Mark], marking: Marking) -> Expr? {
   decreases path.size
 
+  if marking.is_structural { return expr }
   step = path.first() else return none
   match expr {
     :call(operator, arguments) if step < arguments.size => {
-      if is_marked_structural(operator, step, marks) {
-        arguments[step]
-      } else {
-        structural_in(arguments[step], path[1..], marks, is_marked_repeat(operator, step, marks))
-      }
+      own = argument_marking(marking, operator, step, marks)
+      structural_in(arguments[step], path[1..], marks, own)
     }
-    :list(items) if step < items.size or (is_repeat and items.size > 0) => {
-      structural_in(items[min(step, items.size - 1)], path[1..], marks, false)
+    :list(items) if step < items.size or (marking.is_repeat and items.size > 0) => {
+      structural_in(items[min(step, items.size - 1)], path[1..], marks, inner_marking(marking))
     }
-    :bind(_, body) if step == 0 => structural_in(body, path[1..], marks, false)
+    :bind(_, body) if step == 0 => structural_in(body, path[1..], marks, inner_marking(marking))
     else => none
   }
 }
@@ -334,7 +346,7 @@ spec fn structural_in(expr: Expr, path: [Size], marks: [Mark], is_repeat: Bool) 
 // Whether the shape has all of the expression's structural positions, as they're written, and
 // knows each name that they use.
 pub spec fn Shape.keeps(self, expr: Expr, marks: [Mark]) -> Bool {
-  follows_marks(@root, marks, false, false, false) and has_shape(@root, expr, [])
+  follows_marks(@root, marks, unmarked) and has_shape(@root, expr, [])
 }
 
 // Whether some values follow the pattern and have the slots' types. So each constant has its slot's

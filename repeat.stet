@@ -16,7 +16,7 @@ fn lift_repeat(
     and (old lifted.names).is_prefix_of(lifted.names)
   claim has_shape(result, expr, scope.names)
   claim holds(result, expr, lifted.values, old lifted.values.size, lifted.names)
-  claim follows_marks(result, marks, is_any, true, is_name)
+  claim follows_marks(result, marks, Marking { is_any, is_repeat: true, is_name })
   claim is_numbered(result, old lifted.names.size)
   claim lifted.values.size == old lifted.values.size + slots_in(result)
   claim lifted.names.size == old lifted.names.size + binds_in(result)

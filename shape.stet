@@ -132,7 +132,7 @@ fn lift(
     and (old lifted.names).is_prefix_of(lifted.names)
   claim has_shape(result, expr, scope.names)
   claim holds(result, expr, lifted.values, old lifted.values.size, lifted.names)
-  claim follows_marks(result, marks, is_any, false, is_name)
+  claim follows_marks(result, marks, Marking { is_any, is_name })
   claim (result is :slot(slot) and slot is not :name) == is_literal_value(expr)
   claim is_numbered(result, old lifted.names.size)
   claim lifted.values.size == old lifted.values.size + slots_in(result)
@@ -183,7 +183,10 @@ fn lift_each(
   claim (old lifted.values).is_prefix_of(lifted.values)
     and (old lifted.names).is_prefix_of(lifted.names)
   claim result.size == exprs.size
-  claim every at, node in result { child_follows_marks(node, operator, at, marks, is_any) }
+  claim every at, node in result {
+    follows_marks(node, marks, child_marking(Marking { is_any }, operator, at, marks))
+  }
+
   claim if operator is none {
     every at, node in result { (node is :slot(_)) == is_literal_value(exprs[at]) }
   }

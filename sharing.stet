@@ -3,17 +3,10 @@
 part of shapes
 
 // Part of an expression, with the names of the binds around it and what the marks say of it.
-spec data Place {
-  expr: Expr,
-  scope: List<Text>,
-  marks: List<Mark>,
-  is_any: Bool,
-  is_repeat: Bool,
-  is_name: Bool,
-}
+spec data Place { expr: Expr, scope: List<Text>, marks: List<Mark>, marking: Marking }
 
 spec fn top(expr: Expr, marks: [Mark]) -> Place {
-  Place { expr, scope: [], marks, is_any: false, is_repeat: false, is_name: false }
+  Place { expr, scope: [], marks, marking: unmarked }
 }
 
 // Steps into an item, an argument or a bind's body.
@@ -22,24 +15,17 @@ spec fn Place.child(self, at: Int) -> Place {
     :list(items) if 0 <= at < items.size => Place {
       ..self,
       expr: items[at],
-      is_repeat: false,
-      is_name: false,
+      marking: inner_marking(@marking),
     }
     :call(operator, arguments) if 0 <= at < arguments.size => {
-      Place {
-        ..self,
-        expr: arguments[at],
-        is_any: @is_any or is_marked_any(operator, at, @marks),
-        is_repeat: is_marked_repeat(operator, at, @marks),
-        is_name: is_marked_name(operator, at, @marks),
-      }
+      marking = argument_marking(@marking, operator, at, @marks)
+      Place { ..self, expr: arguments[at], marking }
     }
     :bind(local, body) => Place {
       ..self,
       expr: body,
       scope: @scope + [local],
-      is_repeat: false,
-      is_name: false,
+      marking: inner_marking(@marking),
     }
     else => self
   }
@@ -47,23 +33,20 @@ spec fn Place.child(self, at: Int) -> Place {
 
 // Whether the marks say the same of both.
 spec fn Place.stands_as(self, other: Place) -> Bool {
-  @marks == other.marks
-    and @is_any == other.is_any
-    and @is_repeat == other.is_repeat
-    and @is_name == other.is_name
+  @marks == other.marks and @marking == other.marking
 }
 
 // Whether the node is this place's shape, in the form that the marks ask for.
 spec fn Place.fills(self, node: Node) -> Bool {
-  has_shape(node, @expr, @scope) and follows_marks(node, @marks, @is_any, @is_repeat, @is_name)
+  has_shape(node, @expr, @scope) and follows_marks(node, @marks, @marking)
 }
 
 spec fn Place.is_like(self, other: Place) -> Bool {
-  alike_in(@expr, @scope, other.expr, other.scope, @marks, @is_any, @is_repeat, @is_name)
+  alike_in(@expr, @scope, other.expr, other.scope, @marks, @marking)
 }
 
 proof fn only_slots_are_literal(node: Node, place: Place) {
-  require place.fills(node)
+  require place.fills(node), not place.marking.is_structural
   claim is_literal_value(place.expr) == (node is :slot(slot) and slot is not :name)
 
   if node is :list(nodes) and place.expr is :list(items) {
@@ -76,7 +59,7 @@ proof fn only_slots_are_literal(node: Node, place: Place) {
 }
 
 proof fn binds_are_counted(node: Node, place: Place) {
-  require place.fills(node)
+  require place.fills(node), not place.marking.is_structural
   claim binds_a_name(place.expr, place.marks) == (binds_in(node) > 0)
 
   match (node, place.expr) {
@@ -122,6 +105,8 @@ proof fn one_node_means_alike(node: Node, a: Place, b: Place) {
   require a.fills(node), b.fills(node), a.stands_as(b)
   claim a.is_like(b)
 
+  if a.marking.is_structural { return }
+
   // a is a literal value just if the node is a slot, and not one for a name.
   only_slots_are_literal(node, a)
 
@@ -129,9 +114,7 @@ proof fn one_node_means_alike(node: Node, a: Place, b: Place) {
   only_slots_are_literal(node, b)
   match node {
     :list(nodes) | :call(_, nodes) => {
-      prove every at, child in nodes {
-        if child is not :structural(_, _) { a.child(at).is_like(b.child(at)) }
-      } by {
+      prove every at, child in nodes { a.child(at).is_like(b.child(at)) } by {
         one_node_means_alike(child, a.child(at), b.child(at))
       }
     }
@@ -139,7 +122,7 @@ proof fn one_node_means_alike(node: Node, a: Place, b: Place) {
       binds_are_counted(node, a)
       prove every i, x in xs {
         every j, y in ys {
-          alike_in(x, a.scope, y, b.scope, a.marks, a.is_any, false, false)
+          alike_in(x, a.scope, y, b.scope, a.marks, inner_marking(a.marking))
         }
       } by {
         one_node_means_alike(item, a.child(i), b.child(j))
@@ -172,6 +155,11 @@ proof fn alike_means_one_node(m: Node, a: Place, n: Node, b: Place, first_bind: 
   require b.fills(n), is_numbered(n, first_bind)
   require a.stands_as(b), a.is_like(b)
   claim m == n
+
+  if a.marking.is_structural {
+    kept_whole_alike(m, a, n, b)
+    return
+  }
 
   only_slots_are_literal(m, a)
   only_slots_are_literal(n, b)
@@ -224,12 +212,13 @@ proof fn alike_means_one_node(m: Node, a: Place, n: Node, b: Place, first_bind: 
     prove every at, child in ms {
       if ms[..at] == ns[..at] { child == ns[at] }
     } by {
-      if m is :call(operator, _) and is_marked_structural(operator, at, a.marks) {
-        kept_whole_alike(child, a.child(at), ns[at], b.child(at))
-      } else {
-        next_bind = first_bind + binds_before(ms, at)
-        alike_means_one_node(child, a.child(at), ns[at], b.child(at), next_bind)
-      }
+      alike_means_one_node(
+        child,
+        a.child(at),
+        ns[at],
+        b.child(at),
+        first_bind + binds_before(ms, at),
+      )
     }
 
     equal_in_turn(ms, ns)
@@ -295,34 +284,38 @@ pub proof fn still_alike(a: Expr, b: Expr, marks: [Mark], more: [Mark]) {
   still_like(a, top(a, marks), top(a, more), top(b, marks))
 }
 
+// Whether it lets vary all that `other` does, and is structural just if `other` is.
+spec fn Marking.merges_as_much_as(self, other: Marking) -> Bool {
+  @is_structural == other.is_structural
+    and (@is_any or not other.is_any)
+    and (@is_repeat or not other.is_repeat)
+    and (@is_name or not other.is_name)
+}
+
 // `a` and `remarked` are the places of `expr` under the old marks and the new ones.
 proof fn still_like(expr: Expr, a: Place, remarked: Place, b: Place) {
   require a.expr == expr, remarked.expr == expr, a.scope == remarked.scope
   require adds_no_structure(a.marks, remarked.marks)
-  require (remarked.is_any or not a.is_any) and (remarked.is_repeat or not a.is_repeat)
-  require remarked.is_name or not a.is_name
-  require a.is_like(b)
+  require remarked.marking.merges_as_much_as(a.marking), a.is_like(b)
   claim remarked.is_like(b)
+
+  if a.marking.is_structural { return }
 
   match (expr, b.expr) {
     (:list(xs), :list(ys)) => {
       still_binds(expr, a.marks, remarked.marks)
       prove every i, x in xs {
         every j, y in ys {
-          if alike_in(x, a.scope, y, b.scope, a.marks, a.is_any, false, false) {
-            alike_in(x, a.scope, y, b.scope, remarked.marks, remarked.is_any, false, false)
+          if alike_in(x, a.scope, y, b.scope, a.marks, inner_marking(a.marking)) {
+            alike_in(x, a.scope, y, b.scope, remarked.marks, inner_marking(remarked.marking))
           }
         }
       } by {
         still_like(x, a.child(i), remarked.child(i), b.child(j))
       }
     }
-    (:call(operator, xs), :call(_, _)) => {
-      prove every at, x in xs {
-        if not is_marked_structural(operator, at, a.marks) {
-          remarked.child(at).is_like(b.child(at))
-        }
-      } by {
+    (:call(_, xs), :call(_, _)) => {
+      prove every at, x in xs { remarked.child(at).is_like(b.child(at)) } by {
         still_like(x, a.child(at), remarked.child(at), b.child(at))
       }
     }

@@ -9,71 +9,41 @@ pub spec fn Extracted.is_from(self, expr: Expr, marks: [Mark]) -> Bool {
 }
 
 pub spec fn Shape.is_standard(self, marks: [Mark]) -> Bool {
-  follows_marks(@root, marks, false, false, false)
-    and is_numbered(@root, 0)
-    and binds_in(@root) == @name_count
+  follows_marks(@root, marks, unmarked) and is_numbered(@root, 0) and binds_in(@root) == @name_count
 }
 
 // Whether just the marked arguments are structural, just the marked slots are of any type, just
 // the marked names that aren't local are slots, and every literal list has been folded, as has
 // every marked list that can be a repeat.
-spec fn follows_marks(
-  node: Node,
-  marks: [Mark],
-  is_any: Bool,
-  is_repeat: Bool,
-  is_name: Bool,
-) -> Bool {
+spec fn follows_marks(node: Node, marks: [Mark], marking: Marking) -> Bool {
+  if marking.is_structural { return is_kept_whole(node) }
+
   match node {
-    :slot(:name) => is_name
-    :slot(slot) => if is_any { slot is :any } else { is_plain(slot) }
-    :repeat(item) => is_repeat
+    :slot(:name) => marking.is_name
+    :slot(slot) => if marking.is_any { slot is :any } else { is_plain(slot) }
+    :repeat(item) => marking.is_repeat
       and item is not :slot(_)
       and binds_in(item) == 0
-      and follows_marks(item, marks, is_any, false, false)
-    :name(_) => not is_name
+      and follows_marks(item, marks, inner_marking(marking))
+    :name(_) => not marking.is_name
     :local(_) => true
-    :structural(_, _) => false  // Only a marked argument may be one.
+    :structural(_, _) => false
     :list(nodes) => (any child in nodes { child is not :slot(_) })
-      and not (is_repeat and binds_in(node) == 0 and every child in nodes { child == nodes[0] })
-      and every child in nodes { follows_marks(child, marks, is_any, false, false) }
+      and not (marking.is_repeat
+        and binds_in(node) == 0
+        and every child in nodes { child == nodes[0] })
+      and every child in nodes { follows_marks(child, marks, inner_marking(marking)) }
     :call(operator, nodes) => every at, child in nodes {
-      if is_marked_structural(operator, at, marks) {
-        is_kept_whole(child)
-      } else {
-        follows_marks(
-          child,
-          marks,
-          is_any or is_marked_any(operator, at, marks),
-          is_marked_repeat(operator, at, marks),
-          is_marked_name(operator, at, marks),
-        )
-      }
+      follows_marks(child, marks, argument_marking(marking, operator, at, marks))
     }
-    :bind(_, inner) => follows_marks(inner, marks, is_any, false, false)
+    :bind(_, inner) => follows_marks(inner, marks, inner_marking(marking))
   }
 }
 
-// What `follows_marks` asks of one argument of `operator`, or of one item of a list.
-spec fn child_follows_marks(
-  node: Node,
-  operator: Str?,
-  at: Int,
-  marks: [Mark],
-  is_any: Bool,
-) -> Bool {
-  called = operator else return follows_marks(node, marks, is_any, false, false)
-  if is_marked_structural(called, at, marks) {
-    is_kept_whole(node)
-  } else {
-    follows_marks(
-      node,
-      marks,
-      is_any or is_marked_any(called, at, marks),
-      is_marked_repeat(called, at, marks),
-      is_marked_name(called, at, marks),
-    )
-  }
+// The marking of one argument of `operator`, or of one item of a list if that's none.
+spec fn child_marking(outer: Marking, operator: Str?, at: Int, marks: [Mark]) -> Marking {
+  called = operator else return inner_marking(outer)
+  argument_marking(outer, called, at, marks)
 }
 
 spec fn is_kept_whole(node: Node) -> Bool {

@@ -34,13 +34,16 @@ type Marking {
 const unmarked = Marking {}
 const structural = Marking { is_structural: true }
 
-fn marking_of(operator: Str, at: Size, marks: [Mark]) -> Marking {
-  claim result.is_structural == is_marked_structural(operator, at, marks)
-  claim if not result.is_structural {
-    result.is_any == is_marked_any(operator, at, marks)
-      and result.is_repeat == is_marked_repeat(operator, at, marks)
-      and result.is_name == is_marked_name(operator, at, marks)
-  }
+// The marking of an item, if this is a list's, or of the body, if it's a bind's.
+fn Marking.inner(self) -> Marking {
+  claim result == inner_marking(self)
+
+  Marking { is_any: @is_any }
+}
+
+// The marking of an argument, if this is the marking of a call of `operator`.
+fn Marking.of_argument(self, operator: Str, at: Size, marks: [Mark]) -> Marking {
+  claim result == argument_marking(self, operator, at, marks)
 
   // One loop for all the kinds would be a third slower on a long list of structural marks.
   var has_other_kinds = false
@@ -52,9 +55,9 @@ fn marking_of(operator: Str, at: Size, marks: [Mark]) -> Marking {
     }
   }
 
-  if not has_other_kinds { return Marking {} }
+  var marking = @inner()
+  if not has_other_kinds { return marking }
 
-  var marking = Marking {}
   for mark in marks {
     match mark {
       :argument(_, _) | :arguments_from(_, _) => {}

@@ -2,42 +2,24 @@
 
 part of shapes
 
-// Lifts an argument that's marked as a repeat.
-fn lift_repeat(
-  expr: Expr,
-  is_any: Bool,
-  is_name: Bool,
-  marks: [Mark],
-  edit scope: Scope,
-  edit lifted: Bindings,
-) -> Node {
-  claim scope.names == old scope.names
-  claim (old lifted.values).is_prefix_of(lifted.values)
-    and (old lifted.names).is_prefix_of(lifted.names)
-  claim has_shape(result, expr, scope.names)
-  claim holds(result, expr, lifted.values, old lifted.values.size, lifted.names)
-  claim follows_marks(result, marks, Marking { is_any, is_repeat: true, is_name })
-  claim is_numbered(result, old lifted.names.size)
-  claim lifted.values.size == old lifted.values.size + slots_in(result)
-  claim lifted.names.size == old lifted.names.size + binds_in(result)
+// `items` were lifted from the list `expr`, and have the values from `first` on. This replaces
+// those with one value, which has an entry for each item.
+fn fold_repeat(take items: List<Node>, expr: Expr, first: Size, edit lifted: Bindings) -> Node {
+  proved require items.size > 0, every item in items { item == items[0] }
+  proved require expr is :list(_), holds(:list(items), expr, lifted.values, first, lifted.names)
+  proved require lifted.values.size == first + slots_before(items, items.size)
+  claim result is :repeat(item) and item == (old items)[0]
+  claim holds(result, expr, lifted.values, first, lifted.names) and lifted.names == old lifted.names
+  claim lifted.values.size == first + 1 and lifted.values[..first] == (old lifted.values)[..first]
 
-  first = lifted.values.size
-  name_count = lifted.names.size
-  match take lift(expr, is_any, is_name, marks, edit scope, edit lifted) {
-    :list(items) if lifted.names.size == name_count and are_all_the_same(items) => {
-      spec before = lifted.values
-      proof same_nodes_count_the_same(items)
-      width = (lifted.values.size - first) / items.size
-      prove width == slots_in(items[0])
-      entries = split_entries(edit lifted.values, first, items.size, width)
-      proof entries_hold(items, items_of(expr), before, first, lifted.names, entries)
-      lifted.values.push(:list(entries))
-
-      var rest = items
-      :repeat(rest.swap_remove(0))
-    }
-    other => other
-  }
+  spec before = lifted.values
+  proof same_nodes_count_the_same(items)
+  width = (lifted.values.size - first) / items.size
+  prove width == slots_in(items[0])
+  entries = split_entries(edit lifted.values, first, items.size, width)
+  proof entries_hold(items, items_of(expr), before, first, lifted.names, entries)
+  lifted.values.push(:list(entries))
+  :repeat(items.swap_remove(0))
 }
 
 // The first isn't compared with itself, which would go through nested repeats again at every level.

@@ -54,7 +54,7 @@ pub fn extract(expr: Expr, marks: [Mark] = []) -> Extracted {
   claim never panics except ["deep recursion", "deep values"]
 
   var bindings = Bindings {}, scope = Scope()
-  root = lift(expr, false, false, marks, edit scope, edit bindings)
+  root = lift(expr, unmarked, marks, edit scope, edit bindings)
   proof spelled_in_range(root, expr, [], bindings.values, 0, bindings.names)
   slots = slot_types(root, room: bindings.values.size)
   proof accepted_values_are_typed(root, slots, bindings.values)
@@ -117,22 +117,22 @@ fn Literal.slot_type(self) -> SlotType {
   }
 }
 
-// `is_any` says whether `expr` is in an argument that's marked as of any type, and `is_name`
-// whether it's itself an argument that has a name mark.
+// Returns the node for `expr`, and adds its values and local names to `lifted`. `marking` is what
+// the marks say of the position that it's in.
 fn lift(
   expr: Expr,
-  is_any: Bool,
-  is_name: Bool,
+  marking: Marking,
   marks: [Mark],
   edit scope: Scope,
   edit lifted: Bindings,
 ) -> Node {
+  proved require not marking.is_structural
   claim scope.names == old scope.names
   claim (old lifted.values).is_prefix_of(lifted.values)
     and (old lifted.names).is_prefix_of(lifted.names)
   claim has_shape(result, expr, scope.names)
   claim holds(result, expr, lifted.values, old lifted.values.size, lifted.names)
-  claim follows_marks(result, marks, Marking { is_any, is_name })
+  claim follows_marks(result, marks, marking)
   claim (result is :slot(slot) and slot is not :name) == is_literal_value(expr)
   claim is_numbered(result, old lifted.names.size)
   claim lifted.values.size == old lifted.values.size + slots_in(result)
@@ -143,38 +143,45 @@ fn lift(
       // Fold the items after they're lifted. To ask first whether they're all literal would go
       // through nested lists again at every level.
       first = lifted.values.size
-      nodes = lift_each(items, none, is_any, marks, edit scope, edit lifted)
-      if nodes.any(node => node is not :slot(_)) { return :list(nodes) }
+      name_count = lifted.names.size
+      nodes = lift_each(items, none, marking, marks, edit scope, edit lifted)
+      if nodes.any(node => node is not :slot(_)) {
+        is_repeat =
+          marking.is_repeat and lifted.names.size == name_count and are_all_the_same(nodes)
+        return if is_repeat { fold_repeat(nodes, expr, first, edit lifted) } else { :list(nodes) }
+      }
+
       proof slots_count_one_each(nodes)
       prove lifted.values[first..] == items
       lifted.values.push(:list(lifted.values.split_off(first)))
-      slot_for(expr, is_any)
+      slot_for(expr, marking)
     }
     :name(spelling) if scope.resolve(spelling) is some(level) => :local(level)
-    :name(spelling) if not is_name => :name(spelling)
+    :name(spelling) if not marking.is_name => :name(spelling)
     // A separate arm for names would take more stack at every level.
     :literal(_) | :name(_) | :list(_) => {
       lifted.values.push(expr)
-      slot_for(expr, is_any)
+      slot_for(expr, marking)
     }
     :call(operator, arguments) =>
-      :call(operator, lift_each(arguments, operator, is_any, marks, edit scope, edit lifted))
+      :call(operator, lift_each(arguments, operator, marking, marks, edit scope, edit lifted))
     :bind(local, body) => {
       index = lifted.names.size
       lifted.names.push(local)
       scope.enter(local)
-      node = lift(body, is_any, false, marks, edit scope, edit lifted)
+      node = lift(body, marking.inner(), marks, edit scope, edit lifted)
       scope.leave()
       :bind(index, node)
     }
   }
 }
 
-// `operator` is the one that `exprs` are arguments of, or none for the items of a list.
+// `operator` is the one that `exprs` are arguments of, or none for the items of a list. `outer`
+// is the marking of that call or list.
 fn lift_each(
   exprs: [Expr],
   operator: Str?,
-  is_any: Bool,
+  outer: Marking,
   marks: [Mark],
   edit scope: Scope,
   edit lifted: Bindings,
@@ -184,7 +191,7 @@ fn lift_each(
     and (old lifted.names).is_prefix_of(lifted.names)
   claim result.size == exprs.size
   claim every at, node in result {
-    follows_marks(node, marks, child_marking(Marking { is_any }, operator, at, marks))
+    follows_marks(node, marks, child_marking(outer, operator, at, marks))
   }
 
   claim if operator is none {
@@ -201,6 +208,7 @@ fn lift_each(
   claim each_holds(result, exprs, lifted.values, old lifted.values.size, lifted.names)
 
   var nodes = List<Node>()
+  nodes.reserve(exprs.size)
   for at, expr in exprs {
     invariant nodes.size == at and scope.names == old scope.names
     invariant every done, node in nodes { has_shape(node, exprs[done], scope.names) }
@@ -213,18 +221,17 @@ fn lift_each(
       is_numbered(node, old lifted.names.size + binds_before(nodes, done))
     }
 
-    marking = if operator is some(called) { marking_of(called, at, marks) } else { Marking {} }
+    marking = if operator is some(called) {
+      outer.of_argument(called, at, marks)
+    } else {
+      outer.inner()
+    }
+
     if marking.is_structural {
       nodes.push(:structural(expr, references(expr, scope)))
     } else {
       spec before = lifted
-      is_any_here = is_any or marking.is_any
-      node = if marking.is_repeat {
-        lift_repeat(expr, is_any_here, marking.is_name, marks, edit scope, edit lifted)
-      } else {
-        lift(expr, is_any_here, marking.is_name, marks, edit scope, edit lifted)
-      }
-
+      node = lift(expr, marking, marks, edit scope, edit lifted)
       proof each_still_holds(nodes, exprs, old lifted.values.size, before, lifted)
       nodes.push(node)
     }
@@ -239,11 +246,13 @@ fn references(expr: Expr, scope: Scope) -> List<Reference> {
   claim every reference in result { refers_to(reference.spelling, reference.level, scope.names) }
   claim lists_free_names(result, expr)
 
+  hint.no_inline()  // Its locals would take stack in `lift_each`, at every level.
   free_names(expr).map(spelling => Reference { spelling, level: scope.resolve(spelling) })
 }
 
-fn slot_for(value: Expr, is_any: Bool) -> Node {
+fn slot_for(value: Expr, marking: Marking) -> Node {
   proved require is_literal_value(value) or value is :name(_)
 
-  :slot(if value is :name(_) { :name } else if is_any { :any } else { literal_value_type(value) })
+  if value is :name(_) { return :slot(:name) }
+  :slot(if marking.is_any { :any } else { literal_value_type(value) })
 }

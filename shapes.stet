@@ -11,6 +11,7 @@ part expr, depth, marks, shape, repeat, fill, workload, variety, template, notat
 // These are only for the proofs.
 part meaning, alike, truth, standard, lemmas, sharing
 
+import hint
 import json
 import ./pattern { Pattern, Source, are_always_equal, are_slots_in_order, never_varies }
 import ./scope { Level, Scope, refers_to }

@@ -7,7 +7,7 @@ import ./deep { Layer, layered, moved_in, nested }
 // Each of these marks a call's only argument, so that every level is one deeper.
 const marks: List<Mark> = [:argument("keep", 0), :any_type("row", 0), :repeat("batch", 0)]
 
-// A call with a repeat mark takes the most stack, whether or not its argument is a list.
+// A list that's the argument of `batch` is a repeat.
 const nestings: List<List<Layer>> = [
   [:call("f")],
   [:call("batch")],

@@ -253,11 +253,18 @@ proof fn slot_takes_no_names(node: Node, place: Place, slots: [SlotType], first:
   }
 }
 
-pub proof fn kept_alike(shape: Shape, a: Expr, b: Expr, path: [Size], marks: [Mark]) {
-  require shape.keeps(a, marks), shape.keeps(b, marks)
+pub proof fn kept_alike(
+  a: Expr,
+  of_a: Extracted,
+  b: Expr,
+  of_b: Extracted,
+  path: [Size],
+  marks: [Mark],
+) {
+  require of_a.is_from(a, marks), of_b.is_from(b, marks), of_a.shape == of_b.shape
   claim structural_at(a, path, marks) == structural_at(b, path, marks)
 
-  node_kept_alike(shape.root, top(a, marks), top(b, marks), path)
+  node_kept_alike(of_a.shape.root, top(a, marks), top(b, marks), path)
 }
 
 proof fn node_kept_alike(node: Node, a: Place, b: Place, path: [Size]) {

@@ -246,34 +246,11 @@ spec fn accepts(node: Node, values: [Expr], first: Int) -> Bool {
   }
 }
 
-// What `has_shape` and `holds` ask of a repeat with this value.
-spec fn repeats(item: Node, expr: Expr, scope: [Text], value: Expr, names: [Text]) -> Bool {
-  expr is :list(items)
-    and value is :list(entries)
-    and items.size > 0
-    and entries.size == items.size
-    and every at, entry in entries { is_item(item, items[at], scope, entry, names) }
-}
-
-spec fn is_item(item: Node, expr: Expr, scope: [Text], entry: Expr, names: [Text]) -> Bool {
-  has_shape(item, expr, scope)
-    and entry is :list(row)
-    and row.size == slots_in(item)
-    and holds(item, expr, row, 0, names)
-}
-
 // Whether `entry` is the list of `width` values from `first` on.
 spec fn is_entry_of(entry: Expr, values: [Expr], first: Int, width: Int) -> Bool {
   0 <= first <= first + width <= values.size
     and entry is :list(row)
     and row == values[first..first + width]
-}
-
-// What `accepts` asks of a repeat's value.
-spec fn are_entries_for(item: Node, value: Expr) -> Bool {
-  value is :list(entries) and entries.size > 0 and every entry in entries {
-    entry is :list(row) and row.size == slots_in(item) and accepts(item, row, 0)
-  }
 }
 
 pub spec fn is_marked_structural(operator: Str, at: Int, marks: [Mark]) -> Bool {
@@ -341,12 +318,6 @@ spec fn structural_in(expr: Expr, path: [Size], marks: [Mark], marking: Marking)
     :bind(_, body) if step == 0 => structural_in(body, path[1..], marks, inner_marking(marking))
     else => none
   }
-}
-
-// Whether the shape has all of the expression's structural positions, as they're written, and
-// knows each name that they use.
-pub spec fn Shape.keeps(self, expr: Expr, marks: [Mark]) -> Bool {
-  follows_marks(@root, marks, unmarked) and has_shape(@root, expr, [])
 }
 
 // Whether some values follow the pattern and have the slots' types. So each constant has its slot's

@@ -176,7 +176,7 @@ fn Printer.write_typed(edit self, node: Node, number: Int, taken: SlotType) {
 // A repeat is written out as its items, since its value would look like a literal list of them.
 fn Printer.write_value(edit self, node: Node, value: Expr) {
   proved require @can_write(node)
-  proved require if node is :repeat(item) { are_entries_for(item, value) }
+  proved require if node is :repeat(_) { accepts(node, [value], 0) }
   claim @scope == old @scope
 
   :repeat(item) = node else return write_expr(value, edit @out)

@@ -19,13 +19,10 @@ pub fn extract_then_fill(expr: Expr, marks: [Mark]) -> Expr {
 pub fn share_a_shape(a: Expr, b: Expr, marks: [Mark], path: [Size]) -> Bool {
   claim if structural_at(a, path, marks) != structural_at(b, path, marks) { not result }
 
-  shape = extract(a, marks).shape
-  is_shared = shape == extract(b, marks).shape
-  if is_shared {
-    proof kept_alike(shape, a, b, path, marks)
-  }
-
-  is_shared
+  of_a = extract(a, marks)
+  of_b = extract(b, marks)
+  proof if of_a.shape == of_b.shape { kept_alike(a, of_a, b, of_b, path, marks) }
+  of_a.shape == of_b.shape
 }
 
 // Expressions share a shape exactly when they differ only in the values of their literals, the

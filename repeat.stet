@@ -59,14 +59,21 @@ fn items_of(value: Expr) -> [Expr] {
   items
 }
 
+// Returns the list that a repeat of `item` makes of its one value.
 fn build_repeat(item: Node, value: Expr, names: [Text], edit scope: Scope) -> Expr fails FillError {
-  proved require stays_in_range(item, scope.names.size, names.size), are_entries_for(item, value)
+  proved require stays_in_range(item, scope.names.size, names.size),
+    accepts(:repeat(item), [value], 0)
   claim if succeeds {
-    scope.names == old scope.names and repeats(item, result, scope.names, value, names)
+    scope.names == old scope.names
+      and has_shape(:repeat(item), result, scope.names)
+      and holds(:repeat(item), result, [value], 0, names)
   }
 
   claim every expr: Expr {
-    if repeats(item, expr, old scope.names, value, names) { succeeds and result == expr }
+    if has_shape(:repeat(item), expr, old scope.names)
+        and holds(:repeat(item), expr, [value], 0, names) {
+      succeeds and result == expr
+    }
   }
 
   claim if fails FillError(error) { error.faults_name(old scope.names + names) }
@@ -77,7 +84,10 @@ fn build_repeat(item: Node, value: Expr, names: [Text], edit scope: Scope) -> Ex
     invariant exprs.size == done and scope.names == old scope.names
     invariant every at, expr in exprs {
       every other: Expr {
-        if is_item(item, other, scope.names, entries[at], names) { other == expr }
+        if has_shape(item, other, scope.names)
+            and holds(item, other, items_of(entries[at]), 0, names) {
+          other == expr
+        }
       }
     }
 

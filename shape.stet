@@ -48,9 +48,7 @@ data Reference { spelling: Text, level: Level? }
 // Whatever is at a position that `marks` call structural stays in the shape, exactly as it's
 // written.
 pub fn extract(expr: Expr, marks: [Mark] = []) -> Extracted {
-  claim result.shape.spells(expr, result.bindings.values, result.bindings.names)
-  claim result.shape.keeps(expr, marks)
-  claim result.shape.is_standard(marks)
+  claim result.is_from(expr, marks)
   claim never panics except ["deep recursion", "deep values"]
 
   var bindings = Bindings {}, scope = Scope()

@@ -39,3 +39,9 @@ pub fn is_within_depth(expr: Expr, limit: Int) -> Bool {
 
   false
 }
+
+// Whether the deepest of these has this depth.
+spec fn have_depth(exprs: [read Expr], depth: Int) -> Bool {
+  (every expr in exprs { depth_of(expr) <= depth })
+    and any expr in exprs { depth_of(expr) == depth }
+}

@@ -1,4 +1,5 @@
-// The expression trees that callers translate their own queries or formulas into.
+// The expression trees that callers translate their own queries or formulas into, and a search for
+// the names that one leaves free.
 
 part of shapes
 

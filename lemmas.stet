@@ -319,17 +319,6 @@ proof fn literal_value_has_no_structure(expr: Expr, path: [Size], marks: [Mark],
   }
 }
 
-proof fn template_can_be_printed(template: Template, types: [SlotType]) {
-  require all_keep_repeats(types, template.pattern.sources, template.shape.slots)
-  claim Filling.sources(template.pattern.sources, types).suits(template.shape.root, 0)
-
-  prove every row: List<Expr> {
-    if have_types(row, template.shape.slots) { accepts(template.shape.root, row, 0) }
-  } by {
-    typed_values_are_accepted(template.shape.root, template.shape.slots, row, 0)
-  }
-}
-
 // A group's template asks of an expression just what its report says.
 pub proof fn template_follows_report(workload: Workload, group: Group, extracted: Extracted) {
   require workload.is_reported_by(group)

@@ -1,4 +1,5 @@
-// Prints trees for people to read, as in `and(=(id, 7), in(tag, $0:list))`.
+// Prints expressions, types, marks, shapes and templates for people to read, as in
+// `and(=(id, 7), in(tag, $0:list))`.
 
 part of shapes
 
@@ -75,6 +76,56 @@ type Filling =
   | types([SlotType])
   | values([Expr])
   | sources([Source], [SlotType])  // The types are those of the parameters.
+
+// Whether there's something to print in each of the node's slots, from `first` on.
+spec fn Filling.suits(self, node: Node, first: Int) -> Bool {
+  match self {
+    :types(types) => any own: List<SlotType> {
+      has_slots(node, own, first)
+        and own.size == types.size
+        and every slot, taken in types { keeps_repeats(taken, own[slot]) }
+    }
+    :values(values) => accepts(node, values, first)
+    :sources(sources, types) => (any row: List<Expr> {
+      accepts(node, row, first) and row.size == sources.size and every slot, source in sources {
+        if source is :constant(value) { row[slot] == value }
+      }
+    })
+      and any own: List<SlotType> {
+        has_slots(node, own, first) and all_keep_repeats(types, sources, own)
+      }
+  }
+}
+
+// Whether `taken` has a repeat of the same width wherever `own` has one.
+spec fn keeps_repeats(taken: SlotType, own: SlotType) -> Bool {
+  claim if taken == own { result }
+
+  :repeat(own_types) = own else return true
+  taken is :repeat(types)
+    and types.size == own_types.size
+    and every at, inner in own_types { keeps_repeats(types[at], inner) }
+}
+
+// The same, for the type of each slot's parameter.
+spec fn all_keep_repeats(types: [SlotType], sources: [Source], own: [SlotType]) -> Bool {
+  own.size == sources.size and every slot, source in sources {
+    if source is :parameter(parameter) {
+      parameter < types.size and keeps_repeats(types[parameter], own[slot])
+    }
+  }
+}
+
+proof fn template_can_be_printed(template: Template, types: [SlotType]) {
+  require all_keep_repeats(types, template.pattern.sources, template.shape.slots)
+  claim Filling.sources(template.pattern.sources, types).suits(template.shape.root, 0)
+
+  prove every row: List<Expr> {
+    if have_types(row, template.shape.slots) { accepts(template.shape.root, row, 0) }
+  } by {
+    typed_values_are_accepted(template.shape.root, template.shape.slots, row, 0)
+  }
+}
 
 fn Shape.text_with(self, filling: Filling) -> Text {
   proved require filling.suits(@root, 0)

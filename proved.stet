@@ -1,4 +1,6 @@
-// The package's promises, stated for its real functions. This file is only here for its proofs.
+// The package's main promises, stated for its real functions, in the terms of meaning.stet,
+// alike.stet and truth.stet. The others are claims on the `pub` functions themselves. Nothing calls
+// this file, which is only here to be proved.
 
 import ./shapes {
   Bindings, Expr, Extracted, Group, Mark, Template, Workload, adds_no_structure, depth_of,

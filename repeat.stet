@@ -50,6 +50,13 @@ fn split_entries(edit values: List<Expr>, first: Size, count: Size, width: Size)
   entries
 }
 
+// Whether `entry` is the list of `width` values from `first` on.
+spec fn is_entry_of(entry: Expr, values: [Expr], first: Int, width: Int) -> Bool {
+  0 <= first <= first + width <= values.size
+    and entry is :list(row)
+    and row == values[first..first + width]
+}
+
 // Returns what's in a repeat's value, or in one of its entries.
 fn items_of(value: Expr) -> [Expr] {
   proved require value is :list(_)

@@ -238,6 +238,12 @@ fn lift_each(
   nodes
 }
 
+// The marking of one argument of `operator`, or of one item of a list if that's none.
+spec fn child_marking(outer: Marking, operator: Str?, at: Int, marks: [Mark]) -> Marking {
+  called = operator else return inner_marking(outer)
+  argument_marking(outer, called, at, marks)
+}
+
 // Without these, `a => b => f(a)` and `b => a => f(a)` would share a shape if f's argument were
 // structural.
 fn references(expr: Expr, scope: Scope) -> List<Reference> {

@@ -8,8 +8,14 @@ must only panic explicitly
 
 part expr, depth, marks, shape, repeat, fill, workload, variety, template, notation
 
-// These are only for the proofs.
-part meaning, alike, truth, standard, lemmas, sharing
+// The terms that the promises are written in. Start from proved.stet.
+part meaning, alike, truth
+
+// The terms for a shape's insides. One that serves only a loop or the printer is beside that code.
+part spelling, standard
+
+// The lemmas.
+part lemmas, sharing
 
 import hint
 import json

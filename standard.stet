@@ -1,5 +1,5 @@
-// The form that `extract` gives every shape, for claims to name. An expression fills just one shape
-// of this form, which is why similar expressions share theirs.
+// The form that `extract` gives every shape. An expression fills just one shape of this form, which
+// is why similar expressions share theirs. None of this is compiled.
 
 part of shapes
 
@@ -40,14 +40,49 @@ spec fn follows_marks(node: Node, marks: [Mark], marking: Marking) -> Bool {
   }
 }
 
-// The marking of one argument of `operator`, or of one item of a list if that's none.
-spec fn child_marking(outer: Marking, operator: Str?, at: Int, marks: [Mark]) -> Marking {
-  called = operator else return inner_marking(outer)
-  argument_marking(outer, called, at, marks)
-}
-
 spec fn is_kept_whole(node: Node) -> Bool {
   node is :structural(kept, used) and lists_free_names(used, kept)
+}
+
+// Whether there's a reference for each of the expression's free names, and for nothing else.
+spec fn lists_free_names(used: [Reference], expr: Expr) -> Bool {
+  spellings = with_free_names([], expr, [])
+  used.size == spellings.size
+    and every at, reference in used { reference.spelling == spellings[at] }
+}
+
+// Returns `found`, and then each other name that's free in `expr` and isn't in `bound`, in the
+// order that they first appear.
+spec fn with_free_names(found: [Text], expr: Expr, bound: [Text]) -> [Text] {
+  claim every spelling: Text {
+    result.has(spelling)
+      == (found.has(spelling) or (is_free(spelling, expr) and not bound.has(spelling)))
+  }
+
+  match expr {
+    :literal(_) => found
+    :name(spelling) => if found.has(spelling) or bound.has(spelling) {
+      found
+    } else {
+      found + [spelling]
+    }
+    :list(children) | :call(_, children) =>
+      with_first_free_names(found, children, children.size, bound)
+    :bind(local, body) => with_free_names(found, body, bound + [local])
+  }
+}
+
+// The same, for the first `count` of some expressions.
+spec fn with_first_free_names(found: [Text], exprs: [Expr], count: Int, bound: [Text]) -> [Text] {
+  require 0 <= count <= exprs.size
+  claim every spelling: Text {
+    result.has(spelling)
+      == (found.has(spelling)
+        or (not bound.has(spelling) and any at in 0..count { is_free(spelling, exprs[at]) }))
+  }
+
+  if count == 0 { return found }
+  with_free_names(with_first_free_names(found, exprs, count - 1, bound), exprs[count - 1], bound)
 }
 
 // Whether binds are numbered from left to right, starting with this number.
@@ -61,37 +96,4 @@ spec fn is_numbered(node: Node, first: Int) -> Bool {
     }
     :bind(index, inner) => index == first and is_numbered(inner, first + 1)
   }
-}
-
-spec fn slots_in(node: Node) -> Int {
-  claim result >= 0
-
-  match node {
-    :slot(_) | :repeat(_) => 1
-    :structural(_, _) | :name(_) | :local(_) => 0
-    :list(nodes) | :call(_, nodes) => nodes.sum(child => slots_in(child))
-    :bind(_, inner) => slots_in(inner)
-  }
-}
-
-spec fn binds_in(node: Node) -> Int {
-  claim result >= 0
-
-  match node {
-    :slot(_) | :repeat(_) | :structural(_, _) | :name(_) | :local(_) => 0
-    :list(nodes) | :call(_, nodes) => nodes.sum(child => binds_in(child))
-    :bind(_, inner) => 1 + binds_in(inner)
-  }
-}
-
-spec fn slots_before(nodes: [Node], at: Int) -> Int {
-  require 0 <= at <= nodes.size
-
-  nodes[..at].sum(child => slots_in(child))
-}
-
-spec fn binds_before(nodes: [Node], at: Int) -> Int {
-  require 0 <= at <= nodes.size
-
-  nodes[..at].sum(child => binds_in(child))
 }

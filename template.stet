@@ -9,6 +9,13 @@ pub type Template { shape: Shape, marks: Frozen<List<Mark>>, pattern: Pattern }
 
 Template is Equal
 
+// Whether some values follow the pattern and have the slots' types. So each constant has its slot's
+// type, and slots that share a parameter have a value in common.
+spec fn keeps_types(pattern: Pattern, slots: [SlotType]) -> Bool {
+  pattern.sources.size == slots.size
+    and any row: List<Expr> { pattern.admits(row) and have_types(row, slots) }
+}
+
 // A parameter takes just the values that all of its slots take.
 pub fn Template.parameters(self) -> List<SlotType> {
   claim result.size == @pattern.first_slots.size
@@ -30,6 +37,15 @@ pub fn Template.parameters(self) -> List<SlotType> {
   }
 
   types
+}
+
+// Whether `wanted` takes just what the parameter's first slot and its others up to `end` all take.
+spec fn Template.is_narrowed(self, wanted: SlotType, parameter: Size, end: Int) -> Bool {
+  @pattern.first_slots.get(parameter) is some(first)
+    and @shape.slots.get(first) is some(own)
+    and every value: Expr {
+      has_type(value, wanted) == (has_type(value, own) and @all_take(value, parameter, end))
+    }
 }
 
 fn common_type(a: SlotType, b: SlotType) -> SlotType {

@@ -109,26 +109,6 @@ spec fn length_at(row: [Expr], slot: Int) -> Int {
   if row.get(slot) is some(:list(entries)) { entries.size } else { 0 }
 }
 
-spec fn Variety.describes(self, slots: [SlotType], rows: [List<Expr>]) -> Bool {
-  @any_slots.map(tally => tally.slot) == any_slots_in(slots)
-    and (every tally in @any_slots { tally.describes(rows) })
-    and are_the_repeats(@repeats, slots, rows)
-}
-
-// The same as `are_the_types`, but in the order that they were first seen.
-spec fn TypeTally.describes(self, rows: [List<Expr>]) -> Bool {
-  (every seen, count in @counts { is_count_of(seen, count, @slot, rows) })
-    and (every row in rows {
-      any seen, _ in @counts { has_type_at(row, @slot, seen) }
-    })
-    and every i in 0..@counts.size {
-      every j in i + 1..@counts.size {
-        first_row_with(@counts.key_at(i), @slot, rows)
-          < first_row_with(@counts.key_at(j), @slot, rows)
-      }
-    }
-}
-
 // Whether an expression has the group's shape, its constants, and equal values in its equal slots.
 pub spec fn Group.is_matched_by(self, extracted: Extracted) -> Bool {
   values = extracted.bindings.values

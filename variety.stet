@@ -17,6 +17,26 @@ type Variety { any_slots: List<TypeTally> = [], repeats: List<RepeatSlot> = [] }
 // The counts are in the order that their types were first seen.
 type TypeTally { slot: Size, counts: Map<SlotType, Int> }
 
+spec fn Variety.describes(self, slots: [SlotType], rows: [List<Expr>]) -> Bool {
+  @any_slots.map(tally => tally.slot) == any_slots_in(slots)
+    and (every tally in @any_slots { tally.describes(rows) })
+    and are_the_repeats(@repeats, slots, rows)
+}
+
+// What `are_the_types` asks of a report, but with the types in the order that they were first seen.
+spec fn TypeTally.describes(self, rows: [List<Expr>]) -> Bool {
+  (every seen, count in @counts { is_count_of(seen, count, @slot, rows) })
+    and (every row in rows {
+      any seen, _ in @counts { has_type_at(row, @slot, seen) }
+    })
+    and every i in 0..@counts.size {
+      every j in i + 1..@counts.size {
+        first_row_with(@counts.key_at(i), @slot, rows)
+          < first_row_with(@counts.key_at(j), @slot, rows)
+      }
+    }
+}
+
 fn Variety.new(slots: [SlotType], row: [Expr]) -> Variety {
   proved require have_types(row, slots)
   claim result.describes(slots, [row])

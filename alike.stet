@@ -7,7 +7,7 @@ part of shapes
 // literal lists, the spelling of their local names, the types of their `any` values, the lengths of
 // their repeats and their marked names that aren't local, and not at all at a structural position.
 pub spec fn are_alike(a: Expr, b: Expr, marks: [Mark]) -> Bool {
-  alike_in(a, [], b, [], marks, unmarked)
+  alike_in(a, [], b, [], marks, no_marking())
 }
 
 spec fn alike_in(

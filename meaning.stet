@@ -107,14 +107,25 @@ pub spec fn is_marked_name(operator: Str, at: Int, marks: [Mark]) -> Bool {
   }
 }
 
+// What the marks say of a whole expression. This and the next two share no constant or default with
+// marks.stet, which is proved against them.
+spec fn no_marking() -> Marking {
+  Marking { is_structural: false, is_any: false, is_repeat: false, is_name: false }
+}
+
 // What the marks say of a list's item or a bind's body, given what they say of the list or bind.
-spec fn inner_marking(outer: Marking) -> Marking { Marking { is_any: outer.is_any } }
+spec fn inner_marking(outer: Marking) -> Marking {
+  Marking { ..no_marking(), is_any: outer.is_any }
+}
 
 // What the marks say of one argument, given what they say of the call. A structural mark wins.
 spec fn argument_marking(outer: Marking, operator: Str, at: Int, marks: [Mark]) -> Marking {
-  if is_marked_structural(operator, at, marks) { return Marking { is_structural: true } }
+  if is_marked_structural(operator, at, marks) {
+    return Marking { ..no_marking(), is_structural: true }
+  }
 
   Marking {
+    is_structural: false,
     is_any: outer.is_any or is_marked_any(operator, at, marks),
     is_repeat: is_marked_repeat(operator, at, marks),
     is_name: is_marked_name(operator, at, marks),
@@ -125,7 +136,7 @@ spec fn argument_marking(outer: Marking, operator: Str, at: Int, marks: [Mark]) 
 // at the first structural position that the path reaches, or none if it doesn't reach one. A list
 // that's marked as a repeat may differ in length, so a step past its end picks its last item.
 pub spec fn structural_at(expr: Expr, path: [Size], marks: [Mark]) -> Expr? {
-  structural_in(expr, path, marks, unmarked)
+  structural_in(expr, path, marks, no_marking())
 }
 
 spec fn structural_in(expr: Expr, path: [Size], marks: [Mark], marking: Marking) -> Expr? {

@@ -6,7 +6,7 @@ part of shapes
 spec data Place { expr: Expr, scope: List<Text>, marks: List<Mark>, marking: Marking }
 
 spec fn top(expr: Expr, marks: [Mark]) -> Place {
-  Place { expr, scope: [], marks, marking: unmarked }
+  Place { expr, scope: [], marks, marking: no_marking() }
 }
 
 // Steps into an item, an argument or a bind's body.

@@ -9,7 +9,9 @@ pub spec fn Extracted.is_from(self, expr: Expr, marks: [Mark]) -> Bool {
 }
 
 pub spec fn Shape.is_standard(self, marks: [Mark]) -> Bool {
-  follows_marks(@root, marks, unmarked) and is_numbered(@root, 0) and binds_in(@root) == @name_count
+  follows_marks(@root, marks, no_marking())
+    and is_numbered(@root, 0)
+    and binds_in(@root) == @name_count
 }
 
 // Whether just the marked arguments are structural, just the marked slots are of any type, just

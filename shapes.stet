@@ -15,7 +15,7 @@ part meaning, alike, truth
 part spelling, standard
 
 // The lemmas.
-part lemmas, sharing
+part proofs/places, proofs/values, proofs/structure, proofs/sharing, proofs/one_way, proofs/reports
 
 import hint
 import json

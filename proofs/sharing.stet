@@ -1,49 +1,7 @@
-// The inductions that show which expressions share a shape.
+// Proves that expressions share a shape just if they're alike, and that they stay alike when
+// any-type, repeat and name marks are added.
 
 part of shapes
-
-// Part of an expression, with the names of the binds around it and what the marks say of it.
-spec data Place { expr: Expr, scope: List<Text>, marks: List<Mark>, marking: Marking }
-
-spec fn top(expr: Expr, marks: [Mark]) -> Place {
-  Place { expr, scope: [], marks, marking: no_marking() }
-}
-
-// Steps into an item, an argument or a bind's body.
-spec fn Place.child(self, at: Int) -> Place {
-  match @expr {
-    :list(items) if 0 <= at < items.size => Place {
-      ..self,
-      expr: items[at],
-      marking: inner_marking(@marking),
-    }
-    :call(operator, arguments) if 0 <= at < arguments.size => {
-      marking = argument_marking(@marking, operator, at, @marks)
-      Place { ..self, expr: arguments[at], marking }
-    }
-    :bind(local, body) => Place {
-      ..self,
-      expr: body,
-      scope: @scope + [local],
-      marking: inner_marking(@marking),
-    }
-    else => self
-  }
-}
-
-// Whether the marks say the same of both.
-spec fn Place.stands_as(self, other: Place) -> Bool {
-  @marks == other.marks and @marking == other.marking
-}
-
-// Whether the node is this place's shape, in the form that the marks ask for.
-spec fn Place.fills(self, node: Node) -> Bool {
-  has_shape(node, @expr, @scope) and follows_marks(node, @marks, @marking)
-}
-
-spec fn Place.is_like(self, other: Place) -> Bool {
-  alike_in(@expr, @scope, other.expr, other.scope, @marks, @marking)
-}
 
 proof fn only_slots_are_literal(node: Node, place: Place) {
   require place.fills(node), not place.marking.is_structural
@@ -248,16 +206,6 @@ proof fn kept_whole_alike(m: Node, a: Place, n: Node, b: Place) {
   claim m == n
 }
 
-// Returns the child that has this slot, counting from the first child's first slot.
-spec fn child_with_slot(nodes: [Node], slot: Int) -> Int {
-  require 0 <= slot < slots_before(nodes, nodes.size)
-  claim 0 <= result < nodes.size
-  claim slots_before(nodes, result) <= slot < slots_before(nodes, result) + slots_in(nodes[result])
-
-  last = nodes.size - 1
-  if slot >= slots_before(nodes, last) { last } else { child_with_slot(nodes[..last], slot) }
-}
-
 proof fn same_type(node: Node, a: [SlotType], b: [SlotType], first: Int, slot: Int) {
   require has_slots(node, a, first), has_slots(node, b, first)
   require first <= slot < first + slots_in(node)
@@ -333,119 +281,4 @@ proof fn still_binds(expr: Expr, marks: [Mark], more: [Mark]) {
       still_binds(child, marks, more)
     }
   }
-}
-
-// An expression fills just one standard shape, and with just one set of bindings.
-pub proof fn extracts_one_way(expr: Expr, one: Extracted, other: Extracted, marks: [Mark]) {
-  require one.is_from(expr, marks), other.is_from(expr, marks)
-  claim one == other
-
-  one_shape_means_alike(expr, one, expr, one, marks)
-  alike_means_one_shape(expr, one, expr, other, marks)
-  a = Held { values: one.bindings.values, names: one.bindings.names }
-  b = Held { values: other.bindings.values, names: other.bindings.names }
-  prove every slot, value in a.values { value == b.values[slot] } by {
-    same_value(one.shape.root, expr, a, b, 0, slot)
-  }
-
-  prove every index, local in a.names { local == b.names[index] } by {
-    same_name(one.shape.root, expr, a, b, 0, 0, index)
-  }
-}
-
-// The values and names that an expression might hold.
-spec data Held { values: List<Expr>, names: List<Text> }
-
-spec fn Held.are_in(self, node: Node, expr: Expr, first: Int) -> Bool {
-  holds(node, expr, @values, first, @names)
-}
-
-proof fn same_value(node: Node, expr: Expr, a: Held, b: Held, first: Int, slot: Int) {
-  require a.are_in(node, expr, first), b.are_in(node, expr, first)
-  require first <= slot < first + slots_in(node)
-  claim a.values.get(slot) == b.values.get(slot)
-
-  match (node, expr) {
-    (:list(nodes) | :call(_, nodes), :list(exprs) | :call(_, exprs)) => {
-      at = child_with_slot(nodes, slot - first)
-      same_value(nodes[at], exprs[at], a, b, first + slots_before(nodes, at), slot)
-    }
-    (:bind(_, inner), :bind(_, body)) => same_value(inner, body, a, b, first, slot)
-    (:repeat(item), :list(items))
-        if a.values[first] is :list(xs) and b.values[first] is :list(ys) => {
-      prove every at, entry in xs { entry == ys[at] } by {
-        if entry is :list(left) and ys[at] is :list(right) {
-          prove every inner, value in left { value == right[inner] } by {
-            same_value(
-              item,
-              items[at],
-              Held { ..a, values: left },
-              Held { ..b, values: right },
-              0,
-              inner,
-            )
-          }
-        }
-      }
-    }
-    else => {}
-  }
-}
-
-// Returns the child that has this bind, counting from the first child's first bind.
-spec fn child_with_bind(nodes: [Node], index: Int) -> Int {
-  require 0 <= index < binds_before(nodes, nodes.size)
-  claim 0 <= result < nodes.size
-  claim binds_before(nodes, result) <= index < binds_before(nodes, result) + binds_in(nodes[result])
-
-  last = nodes.size - 1
-  if index >= binds_before(nodes, last) { last } else { child_with_bind(nodes[..last], index) }
-}
-
-proof fn same_name(
-  node: Node,
-  expr: Expr,
-  a: Held,
-  b: Held,
-  first_slot: Int,
-  first_bind: Int,
-  index: Int,
-) {
-  require a.are_in(node, expr, first_slot), b.are_in(node, expr, first_slot)
-  require is_numbered(node, first_bind), first_bind <= index < first_bind + binds_in(node)
-  claim a.names.get(index) == b.names.get(index)
-
-  match (node, expr) {
-    (:list(nodes) | :call(_, nodes), :list(exprs) | :call(_, exprs)) => {
-      at = child_with_bind(nodes, index - first_bind)
-      next_slot = first_slot + slots_before(nodes, at)
-      next_bind = first_bind + binds_before(nodes, at)
-      same_name(nodes[at], exprs[at], a, b, next_slot, next_bind, index)
-    }
-    (:bind(_, inner), :bind(_, body)) if index > first_bind =>
-      same_name(inner, body, a, b, first_slot, first_bind + 1, index)
-    else => {}
-  }
-}
-
-// Whether the template admits an expression, and finds these bindings in it.
-spec fn Template.reads(self, extracted: Extracted, bindings: Bindings) -> Bool {
-  @admits(extracted)
-    and extracted.bindings.names == bindings.names
-    and @pattern.first_slots.map(slot => extracted.bindings.values[slot]) == bindings.values
-}
-
-// What's extracted from a filled template is the template's shape and the values that it was given.
-proof fn template_extracts_one_way(
-  template: Template,
-  expr: Expr,
-  bindings: Bindings,
-  extracted: Extracted,
-) {
-  require template.spells(expr, bindings), extracted.is_from(expr, template.marks)
-  claim template.reads(extracted, bindings)
-
-  values = template.pattern.row_for(bindings.values)
-  given = Extracted { shape: template.shape, bindings: Bindings { ..bindings, values } }
-  extracts_one_way(expr, given, extracted, template.marks)
 }

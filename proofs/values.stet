@@ -1,4 +1,5 @@
-// Facts about the terms in meaning.stet that take an induction.
+// Proves facts about the values in a shape's slots: that they stay in place as more are lifted or
+// folded, that they have the slots' types, and that none is a name without a name mark.
 
 part of shapes
 
@@ -250,127 +251,5 @@ proof fn slot_takes_no_names(node: Node, place: Place, slots: [SlotType], first:
       }
     }
     else => {}
-  }
-}
-
-pub proof fn kept_alike(
-  a: Expr,
-  of_a: Extracted,
-  b: Expr,
-  of_b: Extracted,
-  path: [Size],
-  marks: [Mark],
-) {
-  require of_a.is_from(a, marks), of_b.is_from(b, marks), of_a.shape == of_b.shape
-  claim structural_at(a, path, marks) == structural_at(b, path, marks)
-
-  node_kept_alike(of_a.shape.root, top(a, marks), top(b, marks), path)
-}
-
-proof fn node_kept_alike(node: Node, a: Place, b: Place, path: [Size]) {
-  require a.fills(node), b.fills(node), a.stands_as(b)
-  claim structural_in(a.expr, path, a.marks, a.marking)
-    == structural_in(b.expr, path, b.marks, b.marking)
-  decreases path.size
-
-  if a.marking.is_structural { return }
-  step = path.first() else return
-  match node {
-    :slot(:name) => {}
-    :slot(_) => {
-      // Both expressions are literal values here, so the path reaches nothing structural in either.
-      literal_value_has_no_structure(a.expr, path, a.marks, a.marking)
-
-      // The same holds for b.
-      literal_value_has_no_structure(b.expr, path, b.marks, b.marking)
-    }
-    :repeat(item) if a.expr is :list(xs) and b.expr is :list(ys) => {
-      node_kept_alike(
-        item,
-        a.child(min(step, xs.size - 1)),
-        b.child(min(step, ys.size - 1)),
-        path[1..],
-      )
-    }
-    :list(nodes) => {
-      at = min(step, nodes.size - 1)
-      node_kept_alike(nodes[at], a.child(at), b.child(at), path[1..])
-    }
-    :call(_, nodes) if step < nodes.size => {
-      node_kept_alike(nodes[step], a.child(step), b.child(step), path[1..])
-    }
-    :bind(_, inner) => node_kept_alike(inner, a.child(0), b.child(0), path[1..])
-    else => {}
-  }
-}
-
-proof fn literal_value_has_no_structure(expr: Expr, path: [Size], marks: [Mark], marking: Marking) {
-  require is_literal_value(expr), not marking.is_structural
-  claim structural_in(expr, path, marks, marking) is none
-  decreases path.size
-
-  if path.first() is some(step) and expr is :list(items) and items.size > 0 {
-    literal_value_has_no_structure(
-      items[min(step, items.size - 1)],
-      path[1..],
-      marks,
-      inner_marking(marking),
-    )
-  }
-}
-
-// A group's template asks of an expression just what its report says.
-pub proof fn template_follows_report(workload: Workload, group: Group, extracted: Extracted) {
-  require workload.is_reported_by(group)
-  require extracted.bindings.values.size == extracted.shape.slots.size
-  claim group.template.admits(extracted) == group.is_matched_by(extracted)
-
-  if extracted.shape != group.shape { return }
-  pattern = group.template.pattern
-  rows = rows_of(group.shape, workload.added)
-  constants_follow(pattern, rows, group.constant_slots, extracted.bindings.values)
-  equal_sets_follow(pattern, rows, group.equal_slots, extracted.bindings.values)
-}
-
-proof fn constants_follow(
-  pattern: Pattern,
-  rows: [List<Expr>],
-  constants: [ConstantSlot],
-  row: [Expr],
-) {
-  require pattern.describes(rows), row.size == pattern.sources.size
-  require are_the_constants(constants, row.size, rows)
-  claim (every constant in constants { row.get(constant.slot) == constant.value })
-    == every slot, source in pattern.sources {
-      if source is :constant(value) { row[slot] == value }
-    }
-}
-
-proof fn equal_sets_follow(pattern: Pattern, rows: [List<Expr>], sets: [List<Size>], row: [Expr]) {
-  require pattern.describes(rows), row.size == pattern.sources.size
-  require are_the_equal_sets(sets, row.size, rows)
-  claim (every slots in sets {
-    every i in slots {
-      every j in slots { row.get(i) == row.get(j) }
-    }
-  })
-    == every i in 0..row.size {
-      every j in 0..row.size {
-        if pattern.sources[i] == pattern.sources[j] { row[i] == row[j] }
-      }
-    }
-
-  prove every slots in sets {
-    every slot in 0..row.size {
-      slots.has(slot) == (pattern.sources[slots[0]] == pattern.sources[slot])
-    }
-  }
-
-  prove every i in 0..row.size {
-    every j in 0..row.size {
-      if i != j and pattern.sources[i] == pattern.sources[j] {
-        any slots in sets { slots.has(i) and slots.has(j) }
-      }
-    }
   }
 }

@@ -18,7 +18,7 @@ None.
 These hold under every mix of marks.
 
 ## Other rules that a user would notice
-- A list of literal lists, such as the rows of an insert, is a literal list too, and its slot isn't typed by its items, so `[]`, `[1, 2]` and `["a", null]` all fill a slot of type `list`. A list with anything else in it keeps its length unless it's a repeat, and its literals get slots of their own.
+- A list that isn't a literal list keeps its length unless it's a repeat, and its literals get slots of their own.
 - A name refers to the innermost `bind` of its spelling. Any other name stays in the shape, unless a name mark makes a slot of it.
 - A local name at a structural position isn't standardized. Its spelling and the `bind` that it refers to are part of the shape, so filling refuses a new name for that `bind`.
 - A template leaves local names free, even if every expression in its group used the same ones.

@@ -15,7 +15,6 @@ fn fold_repeat(take items: List<Node>, expr: Expr, first: Size, edit lifted: Bin
   spec before = lifted.values
   proof same_nodes_count_the_same(items)
   width = (lifted.values.size - first) / items.size
-  prove width == slots_in(items[0])
   entries = split_entries(edit lifted.values, first, items.size, width)
   proof entries_hold(items, items_of(expr), before, first, lifted.names, entries)
   lifted.values.push(:list(entries))

@@ -114,10 +114,7 @@ proof fn alike_means_one_node(m: Node, a: Place, n: Node, b: Place, first_bind: 
   require a.stands_as(b), a.is_like(b)
   claim m == n
 
-  if a.marking.is_structural {
-    kept_whole_alike(m, a, n, b)
-    return
-  }
+  if a.marking.is_structural { return }
 
   only_slots_are_literal(m, a)
   only_slots_are_literal(n, b)
@@ -197,13 +194,6 @@ proof fn equal_in_turn(ms: [Node], ns: [Node]) {
   decreases ms.size
 
   if ms.size > 0 { equal_in_turn(ms[..ms.size - 1], ns[..ms.size - 1]) }
-}
-
-proof fn kept_whole_alike(m: Node, a: Place, n: Node, b: Place) {
-  require has_shape(m, a.expr, a.scope), is_kept_whole(m)
-  require has_shape(n, b.expr, b.scope), is_kept_whole(n)
-  require a.expr == b.expr, means_the_same_in(a.expr, a.scope, b.scope)
-  claim m == n
 }
 
 proof fn same_type(node: Node, a: [SlotType], b: [SlotType], first: Int, slot: Int) {

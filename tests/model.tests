@@ -1,4 +1,5 @@
 // Compares shapes with a model that looks at two expressions side by side, and extracts nothing.
+// It also fills random shapes and templates, and checks the refusals against a model of renaming.
 
 import random { Rng }
 import shapes {

@@ -1,4 +1,4 @@
-// Random expressions from a tiny vocabulary, so that names clash and values repeat.
+// Random expressions and marks from a tiny vocabulary, so that names clash and values repeat.
 
 import random { Rng }
 import shapes {

@@ -124,17 +124,21 @@ fn lift(
   edit scope: Scope,
   edit lifted: Bindings,
 ) -> Node {
-  proved require not marking.is_structural
   claim scope.names == old scope.names
   claim (old lifted.values).is_prefix_of(lifted.values)
     and (old lifted.names).is_prefix_of(lifted.names)
   claim has_shape(result, expr, scope.names)
   claim holds(result, expr, lifted.values, old lifted.values.size, lifted.names)
   claim follows_marks(result, marks, marking)
-  claim (result is :slot(slot) and slot is not :name) == is_literal_value(expr)
+  claim if not marking.is_structural {
+    (result is :slot(slot) and slot is not :name) == is_literal_value(expr)
+  }
+
   claim is_numbered(result, old lifted.names.size)
   claim lifted.values.size == old lifted.values.size + slots_in(result)
   claim lifted.names.size == old lifted.names.size + binds_in(result)
+
+  if marking.is_structural { return :structural(expr, references(expr, scope)) }
 
   match expr {
     :list(items) if items.any(item => item is not :literal(_)) => {
@@ -206,7 +210,6 @@ fn lift_each(
   claim each_holds(result, exprs, lifted.values, old lifted.values.size, lifted.names)
 
   var nodes = List<Node>()
-  nodes.reserve(exprs.size)
   for at, expr in exprs {
     invariant nodes.size == at and scope.names == old scope.names
     invariant every done, node in nodes { has_shape(node, exprs[done], scope.names) }
@@ -225,14 +228,10 @@ fn lift_each(
       outer.inner()
     }
 
-    if marking.is_structural {
-      nodes.push(:structural(expr, references(expr, scope)))
-    } else {
-      spec before = lifted
-      node = lift(expr, marking, marks, edit scope, edit lifted)
-      proof each_still_holds(nodes, exprs, old lifted.values.size, before, lifted)
-      nodes.push(node)
-    }
+    spec before = lifted
+    node = lift(expr, marking, marks, edit scope, edit lifted)
+    proof each_still_holds(nodes, exprs, old lifted.values.size, before, lifted)
+    nodes.push(node)
   }
 
   nodes
@@ -250,7 +249,6 @@ fn references(expr: Expr, scope: Scope) -> List<Reference> {
   claim every reference in result { refers_to(reference.spelling, reference.level, scope.names) }
   claim lists_free_names(result, expr)
 
-  hint.no_inline()  // Its locals would take stack in `lift_each`, at every level.
   free_names(expr).map(spelling => Reference { spelling, level: scope.resolve(spelling) })
 }
 

@@ -17,7 +17,6 @@ part spelling, standard
 // The lemmas.
 part proofs/places, proofs/values, proofs/structure, proofs/sharing, proofs/one_way, proofs/reports
 
-import hint
 import json
 import ./pattern { Pattern, Source, are_always_equal, are_slots_in_order, never_varies }
 import ./scope { Level, Scope, refers_to }

@@ -212,12 +212,18 @@ fn lift_each(
   var nodes = List<Node>()
   for at, expr in exprs {
     invariant nodes.size == at and scope.names == old scope.names
+
+    // The nodes so far are the shapes of their expressions.
     invariant every done, node in nodes { has_shape(node, exprs[done], scope.names) }
+
+    // Their values and names are in `lifted`, in order.
     invariant each_holds(nodes, exprs, lifted.values, old lifted.values.size, lifted.names)
 
     // The prover can find these, but only after a long search.
     invariant lifted.values.size == old lifted.values.size + slots_before(nodes, at)
     invariant lifted.names.size == old lifted.names.size + binds_before(nodes, at)
+
+    // Their binds are numbered from left to right.
     invariant every done, node in nodes {
       is_numbered(node, old lifted.names.size + binds_before(nodes, done))
     }
